@@ -1,0 +1,85 @@
+// How one entry leads to another. A book lists all that each of its lines could say, and a history
+// is what they do say.
+import ../story/events { Event }
+import ./dates { Date }
+
+// Something that has to be true of the earlier entries for an event to happen.
+pub type Cause = given(Event) | either(Event, Event) | unless(Event)
+
+pub data Wording { event: Event, causes: List<Cause>, text: Text }
+pub data Line { date: Date, wordings: List<Wording> }
+
+// There's one entry for each line of the book, which is none if the line is blank.
+pub type History = List<Event?>
+
+pub fn line(date: Date, wordings: List<Wording>) -> Line { Line { date, wordings } }
+
+pub fn says(event: Event, causes: List<Cause>, text: Str) -> Wording {
+  Wording { event, causes, text }
+}
+
+pub fn Cause.holds(self, earlier: [Event?]) -> Bool {
+  match self {
+    :given(event) => earlier.has(some(event))
+    :either(one, other) => earlier.has(some(one)) or earlier.has(some(other))
+    :unless(event) => not earlier.has(some(event))
+  }
+}
+
+pub fn Wording.can_follow(self, earlier: [Event?]) -> Bool {
+  @causes.all(cause => cause.holds(earlier))
+}
+
+// Whether the event belongs on this line, and has all its causes among the earlier entries.
+pub fn Line.allows(self, event: Event, earlier: [Event?]) -> Bool {
+  @wordings.any(wording => wording.event == event and wording.can_follow(earlier))
+}
+
+// Nothing has happened without its causes.
+pub spec fn is_sound(book: [Line], history: [Event?]) -> Bool {
+  history.size == book.size and every i in 0..book.size {
+    if history[i] is some(event) { book[i].allows(event, history[..i]) }
+  }
+}
+
+// The past is stubborn, so a line keeps its entry for as long as the causes hold. Otherwise it
+// takes the first wording that can follow, or goes blank.
+fn Line.settle(self, entry: Event?, earlier: [Event?]) -> Event? {
+  claim if entry is some(event) { (result == entry) == @allows(event, earlier) }
+  claim if result is some(event) { @allows(event, earlier) }
+  claim if result is none {
+    every wording in @wordings { not wording.can_follow(earlier) }
+  }
+
+  if entry is some(event) and @allows(event, earlier) { return entry }
+  @wordings.first_where(wording => wording.can_follow(earlier))?.event
+}
+
+// What happens if nobody interferes.
+pub fn original(book: [Line]) -> History {
+  claim is_sound(book, result)
+
+  var entries = History()
+  for next in book { entries.push(next.settle(none, entries)) }
+  entries
+}
+
+// Puts an event on one line, and works out all the later lines again.
+pub fn rewrite(book: [Line], history: [Event?], at: Size, event: Event) -> History {
+  proved require is_sound(book, history)
+  proved require at < book.size and book[at].allows(event, history[..at])
+  claim is_sound(book, result)
+  claim result[..at] == history[..at] and result[at] == some(event)
+
+  // A later event survives if its causes do, and only then.
+  claim every i in at + 1..book.size {
+    if history[i] is some(later) {
+      (result[i] == history[i]) == book[i].allows(later, result[..i])
+    }
+  }
+
+  var entries: History = history[..at]
+  entries.push(event)
+  for i in at + 1..book.size { entries.push(book[i].settle(history[i], entries)) }
+  entries
+}
