@@ -1,0 +1,136 @@
+// The register on the clerk's desk, and the three things that can be done to it: painting over an
+// entry, wiping the fluid off, and letting it dry.
+import ../story/events { Event }
+import ./history { History, Line, is_sound, rewrite }
+
+// A dab of fluid on one line, with a new event written on it.
+pub data Patch { at: Size, event: Event }
+
+// A patch that hasn't dried, and the history that follows from it.
+pub data Wet { patch: Patch, entries: History }
+
+pub type Refusal =
+  | still_wet
+  | already_dry
+  | already_says_so
+  | impossible
+  // The correction would take away a cause of this dry one.
+  | would_undo(Patch)
+
+pub spec fn is_in_order(book: [Line]) -> Bool {
+  every later in 0..book.size {
+    every earlier in 0..later { book[earlier].date <= book[later].date }
+  }
+}
+
+fn Patch.shows_in(self, entries: [Event?]) -> Bool {
+  @at < entries.size and entries[@at] == some(@event)
+}
+
+pub type Register {
+  pub readonly book: List<Line>,
+  // The entries as they are under any wet fluid.
+  pub readonly ink: History,
+  pub readonly dried: List<Patch> = [],
+  pub readonly wet: Wet? = none,
+}
+  claim is_in_order(@book)
+  // No event is ever on the page without its causes.
+  claim is_sound(@book, @ink)
+  claim if @wet is some(wet) {
+    is_sound(@book, wet.entries) and wet.patch.shows_in(wet.entries)
+  }
+  // A dry correction is permanent. Not even a wet one can hide it.
+  claim every patch in @dried { patch.shows_in(@ink) }
+  claim if @wet is some(wet) {
+    every patch in @dried { patch.shows_in(wet.entries) }
+  }
+
+pub fn Register.new(lines: [Line]) -> Register {
+  book = lines.sorted_by(line => line.date)
+  Register { ink: history.original(book), book }
+}
+
+// The entries as they read now.
+pub fn Register.entries(self) -> [Event?] {
+  if @wet is some(wet) { wet.entries } else { @ink }
+}
+
+pub fn Register.is_dry(self, at: Size) -> Bool { @dried.any(patch => patch.at == at) }
+
+fn Register.is_possible(self, patch: Patch) -> Bool {
+  patch.at < @book.size and @book[patch.at].allows(patch.event, @ink[..patch.at])
+}
+
+pub fn Register.paint(edit self, patch: Patch) {
+  // A correction is refused only for these reasons.
+  claim succeeds
+    == (old @wet is none
+      and @is_possible(patch)
+      and not @is_dry(patch.at)
+      and not patch.shows_in(@ink)
+      and @dried.all(dry => dry.shows_in(rewrite(@book, @ink, patch.at, patch.event))))
+  claim if fails { identical(self, old self) }
+  claim identical(@book, old @book) and @ink == old @ink and @dried == old @dried
+  claim if succeeds { @entries()[patch.at] == some(patch.event) }
+
+  // Nothing that's dated before the correction changes.
+  claim if succeeds {
+    every i in 0..@book.size {
+      if @book[i].date < @book[patch.at].date { @entries()[i] == (old self).entries()[i] }
+    }
+  }
+
+  // A later event survives if its causes do, and only then.
+  claim if succeeds {
+    every i in patch.at + 1..@book.size {
+      if @ink[i] is some(event) {
+        (@entries()[i] == some(event)) == @book[i].allows(event, @entries()[..i])
+      }
+    }
+  }
+
+  Patch { at, event } = patch
+  if @wet is not none { fail Refusal.still_wet }
+  if @is_dry(at) { fail Refusal.already_dry }
+  if patch.shows_in(@ink) { fail Refusal.already_says_so }
+  if not @is_possible(patch) { fail Refusal.impossible }
+
+  entries = rewrite(@book, @ink, at, event)
+  if @dried.first_where(dry => not dry.shows_in(entries)) is some(dry) {
+    fail Refusal.would_undo(dry)
+  }
+
+  @wet = Wet { patch, entries }
+}
+
+pub fn Register.wipe(edit self) {
+  claim @wet is none and @entries() == old @ink and @dried == old @dried
+
+  @wet = none
+}
+
+pub fn Register.let_dry(edit self) {
+  // Drying changes nothing that's on the page.
+  claim @wet is none and @entries() == (old self).entries()
+  claim if old @wet is some(wet) {
+    @dried == old @dried + [wet.patch]
+  } else {
+    @dried == old @dried
+  }
+
+  wet = @wet.take() else return
+  @ink = wet.entries
+  @dried.push(wet.patch)
+}
+
+pub proof fn wiping_restores_everything(register: Register, patch: Patch) {
+  require register.wet is none
+  claim identical(painted_and_wiped(register, patch), register)
+}
+
+fn painted_and_wiped(take register: Register, patch: Patch) -> Register {
+  register.paint(patch) catch _ {}
+  register.wipe()
+  register
+}
