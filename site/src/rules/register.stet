@@ -1,7 +1,7 @@
 // The register on the clerk's desk, and the three things that can be done to it: painting over an
 // entry, wiping the fluid off, and letting it dry.
 import ../story/events { Event }
-import ./history { History, Line, is_sound, rewrite }
+import ./history { History, Line, Wording, is_sound, rewrite }
 
 // A dab of fluid on one line, with a new event written on it.
 pub data Patch { at: Size, event: Event }
@@ -60,6 +60,12 @@ pub fn Register.is_dry(self, at: Size) -> Bool { @dried.any(patch => patch.at ==
 
 fn Register.is_possible(self, patch: Patch) -> Bool {
   patch.at < @book.size and @book[patch.at].allows(patch.event, @ink[..patch.at])
+}
+
+// The other things that a line could say, given all that came before it.
+pub fn Register.alternatives(self, at: Size) -> List<Wording> {
+  if @is_dry(at) { return [] }
+  @book[at].wordings.filter(other => @ink[at] != other.event and other.can_follow(@ink[..at]))
 }
 
 pub fn Register.paint(edit self, patch: Patch) {

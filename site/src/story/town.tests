@@ -1,0 +1,43 @@
+import ../rules/history { Cause }
+import ./events { Event }
+import ./every_town { every_town }
+
+fn named_by(cause: Cause) -> List<Event> {
+  match cause {
+    :given(event) | :unless(event) => [event]
+    :either(one, other) => [one, other]
+  }
+}
+
+test "each event has one wording, and its causes have earlier dates" {
+  var dates = Map<Event, Int>()
+  for line in as_found().book {
+    for wording in line.wordings {
+      expect not dates.has(wording.event)
+      for cause in wording.causes.flat_map(named_by) {
+        expect dates.get(cause) is some(date) and date < line.date
+      }
+
+      dates[wording.event] = line.date
+    }
+  }
+
+  expect dates.size == Event.all.size
+}
+
+test "ten entries could have gone another way" {
+  found = as_found()
+  var open = List<Int>()
+  for at, line in found.book {
+    if not found.alternatives(at).is_empty() { open.push(line.date / 10_000) }
+  }
+
+  expect open == [1931, 1941, 1946, 1949, 1950, 1952, 1958, 1963, 1964, 1965]
+}
+
+test "every event happens in some town, but for the one that Miss Quill painted out" {
+  set_time_limit(120s)
+  towns = every_town()
+  unseen = Event.all.filter(event => not towns.any(found => found.ink.has(some(event))))
+  expect unseen == [Event.quill_as_she_was]
+}
