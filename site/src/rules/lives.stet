@@ -1,0 +1,103 @@
+// What a history means to the people in it, and so who comes to plead, and for which version.
+import ../story/events { Event }
+import ../story/people { Person }
+
+// The counter has time for no more than this many memories of each life.
+const most_memories = 2
+
+pub type Whereabouts = unborn | in_town | away | dead
+pub type Version = old_ink | wet_fluid
+
+// An event that's on someone's record. `joy` is what it's worth to them, and is negative for a
+// grief. `leaves_them` is for a birth, a death or a move.
+pub data Memory { event: Event, joy: Int, text: Text, leaves_them: Whereabouts? }
+
+pub data Life {
+  person: Person,
+  starts: Whereabouts = :in_town,
+  // These are in order of date.
+  memories: List<Memory>,
+  asks_to_keep: Text,
+  asks_to_wipe: Text,
+}
+
+// One of a person's two lives, with the weightiest memories that the other doesn't have.
+pub data Account { whereabouts: Whereabouts, memories: List<Memory> }
+
+pub data Plea { key person: Person, before: Account, after: Account, wants: Version, words: Text }
+
+pub fn memory(event: Event, joy: Int, text: Str, then: Whereabouts? = none) -> Memory {
+  Memory { event, joy, text, leaves_them: then }
+}
+
+pub fn Life.record(self, history: [Event?]) -> List<Memory> {
+  @memories.filter(item => history.has(some(item.event)))
+}
+
+pub fn Life.whereabouts(self, history: [Event?]) -> Whereabouts {
+  @record(history).filter_map(item => item.leaves_them).last() else @starts
+}
+
+fn Life.joy(self, history: [Event?]) -> Int { @record(history).sum(item => item.joy) }
+
+// Whether some event on this person's record is in one history and not in the other.
+fn Life.differs(self, before: [Event?], after: [Event?]) -> Bool {
+  claim result == (@record(before) != @record(after))
+
+  @memories.any(item => before.has(some(item.event)) != after.has(some(item.event)))
+}
+
+// A death is always worth mentioning, even by someone who didn't mind it.
+fn Memory.weight(self) -> Int {
+  if @leaves_them == :dead { 1000 } else { @joy.abs() }
+}
+
+fn Life.account(self, history: [Event?], other: [Event?]) -> Account {
+  claim every item in result.memories {
+    history.has(some(item.event)) and not other.has(some(item.event))
+  }
+
+  only_here = @record(history).filter(item => not other.has(some(item.event)))
+  var weightiest = only_here.sorted_by(item => -item.weight())
+  weightiest.truncate(most_memories)
+  Account {
+    whereabouts: @whereabouts(history),
+    memories: only_here.filter(item => weightiest.has(item)),
+  }
+}
+
+// People ask for the happier life. If there's nothing in it, they ask for the one that they know.
+fn Life.plea(self, before: [Event?], after: [Event?]) -> Plea {
+  is_better = @joy(after) > @joy(before)
+  Plea {
+    person: @person,
+    before: @account(before, after),
+    after: @account(after, before),
+    wants: if is_better { :wet_fluid } else { :old_ink },
+    words: if is_better { @asks_to_keep } else { @asks_to_wipe },
+  }
+}
+
+pub fn pleas(cast: [Life], before: [Event?], after: [Event?]) -> List<Plea> {
+  // Everyone whose record differs comes, once, and nobody else does.
+  claim result.map(plea => plea.person)
+    == cast.filter(life => life.record(before) != life.record(after)).map(life => life.person)
+
+  // Nobody is troubled by a correction that changes nothing.
+  claim if before == after { result.is_empty() }
+
+  // Nobody tells of something that didn't happen in that life, or that happened in both.
+  claim every plea in result {
+    every item in plea.before.memories {
+      before.has(some(item.event)) and not after.has(some(item.event))
+    }
+  }
+
+  claim every plea in result {
+    every item in plea.after.memories {
+      after.has(some(item.event)) and not before.has(some(item.event))
+    }
+  }
+
+  cast.filter(life => life.differs(before, after)).map(life => life.plea(before, after))
+}
