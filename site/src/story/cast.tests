@@ -1,0 +1,32 @@
+import ./every_town { every_town }
+import ./town
+
+test "memories are in order of date, with no event twice" {
+  order = town.as_found().book.flat_map(line => line.wordings).map(wording => wording.event)
+  for life in everyone {
+    events = life.memories.map(item => item.event)
+    expect events == order.filter(event => events.has(event))
+  }
+}
+
+test "an entry is on the record of everyone that it names" {
+  for wording in town.as_found().book.flat_map(line => line.wordings) {
+    for life in everyone.filter(it => wording.text.contains(it.person.first_name)) {
+      expect life.memories.map(item => item.event).has(wording.event)
+    }
+  }
+}
+
+test "in no town does anything happen to someone who's unborn or dead" {
+  set_time_limit(120s)
+  for found in every_town() {
+    for life in everyone {
+      var whereabouts = life.starts
+      for item in life.record(found.ink) {
+        expect whereabouts != :dead
+        if whereabouts == :unborn { expect item == life.memories[0] }
+        whereabouts = item.leaves_them else whereabouts
+      }
+    }
+  }
+}
