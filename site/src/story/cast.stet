@@ -1,11 +1,22 @@
 // A memory is told whenever its event stands, so its words have to be true in every such history.
 import ../rules/lives { Life }
+import ./lives/ashes
+import ./lives/baptistes
 import ./lives/crakes
 import ./lives/finches
+import ./lives/neighbours
 import ./lives/wolnys
+import ./people { Person }
 
 pub const everyone: List<Life> = [
   finches.edith, finches.walter, finches.june,
   crakes.dora, crakes.stanley, crakes.colin,
   wolnys.tomasz, wolnys.halina,
+  ashes.nora, ashes.peter, ashes.robin,
+  baptistes.clement, baptistes.ruth, baptistes.josie,
+  neighbours.frank, neighbours.agnes,
 ]
+
+pub fn life_of(person: Person) -> Life {
+  everyone.first_where(life => life.person == person) else panic("everyone has a life")
+}

@@ -1,5 +1,11 @@
+import ../rules/lives
+import ../rules/register { Patch }
 import ./every_town { every_town }
 import ./town
+
+test "everyone has one life" {
+  for person in Person.all { expect everyone.count(life => life.person == person) == 1 }
+}
 
 test "memories are in order of date, with no event twice" {
   order = town.as_found().book.flat_map(line => line.wordings).map(wording => wording.event)
@@ -27,6 +33,18 @@ test "in no town does anything happen to someone who's unborn or dead" {
         if whereabouts == :unborn { expect item == life.memories[0] }
         whereabouts = item.leaves_them else whereabouts
       }
+    }
+  }
+}
+
+test "every first correction has someone to plead for it, and someone to plead against" {
+  found = town.as_found()
+  for at in 0..found.book.size {
+    for wording in found.alternatives(at) {
+      var painted = copy found
+      painted.paint(Patch { at, event: wording.event })
+      sides = lives.pleas(everyone, found.ink, painted.entries()).map(plea => plea.wants)
+      expect (wording.event, Set.of(sides).size) == (wording.event, 2)
     }
   }
 }
