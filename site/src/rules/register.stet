@@ -62,6 +62,12 @@ fn Register.is_possible(self, patch: Patch) -> Bool {
   patch.at < @book.size and @book[patch.at].allows(patch.event, @ink[..patch.at])
 }
 
+// An event that isn't in the book is placed past its end, where `paint` refuses it.
+pub fn Register.patch_for(self, event: Event) -> Patch {
+  at = @book.find_where(line => line.wordings.any(wording => wording.event == event))
+  Patch { at: at else @book.size, event }
+}
+
 // The other things that a line could say, given all that came before it.
 pub fn Register.alternatives(self, at: Size) -> List<Wording> {
   if @is_dry(at) { return [] }
