@@ -15,6 +15,8 @@
   text-anchor: middle;
 }
 
+.street text.large { font-size: 25px; letter-spacing: 2px; }
+
 .smoke circle { opacity: 0; }
 
 @media (prefers-reduced-motion: no-preference) {

@@ -1,6 +1,8 @@
 // Bridge Street, as it's seen across the river from the office window.
 import ../story/scenery { Look, Plot }
 import ./backdrop { Backdrop }
+import ./east_end
+import ./riverside
 import ./west_end
 
 const ground = 270
@@ -11,7 +13,12 @@ table left_edge(plot: Plot) -> Int {
   :inn     => 390
   :shop    => 566
   :square  => 716
-  else     => 0
+  :house   => 816
+  :corner  => 1040
+  :mill    => 1222
+  :bridge  => 1422
+  :hills   => 1356
+  :bank    => 400
 }
 
 pub view Street(looks: List<Look>) {
@@ -37,6 +44,17 @@ view Building(look: Look) {
     :inn => <west_end.Inn look={look}/>
     :shop => <west_end.Shop look={look}/>
     :square => <west_end.Square look={look}/>
-    else => {}
+    :house if look == :garage => <east_end.Garage/>
+    :house => <east_end.PearTreeHouse look={look}/>
+    :corner if look == :allotments => <east_end.Allotments/>
+    :corner if look == :baths => <east_end.Baths/>
+    :corner => <east_end.Regal is_bingo={look == :bingo}/>
+    :mill if look == :burnt_mill => <east_end.BurntMill/>
+    :mill => <east_end.Mill/>
+    :bridge => <riverside.Bridge look={look}/>
+    :bank if look == :river_wall => <riverside.RiverWall/>
+    :bank if look == :lifebelt => <riverside.Lifebelt/>
+    :hills if look == :viaduct => <riverside.Viaduct/>
+    :bank | :hills => {}
   }
 }
