@@ -1,5 +1,7 @@
 @import "stet/look";
+@import "./styles/office.css";
 @import "./styles/street.css";
+@import "./styles/ledger.css";
 
 @palette { color: #2b4a7c; gray: warm }
 

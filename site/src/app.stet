@@ -1,10 +1,16 @@
+import ./desk
+import ./ledger/ledger { Ledger }
 import ./story/scenery
-import ./story/town
 import ./street/street { Street }
 
 view Page() {
-  <main>
-    <h1>"Before the Correction Dries"</h1>
-    <Street looks={scenery.street(town.as_found().ink)}/>
-  </main>
+  <div class="office light">
+    <header class="masthead">
+      <h1>"Before the Correction Dries"</h1>
+    </header>
+    <main>
+      <section class="window"><Street looks={scenery.street(desk.register.entries())}/></section>
+      <Ledger/>
+    </main>
+  </div>
 }

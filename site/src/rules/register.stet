@@ -68,6 +68,14 @@ pub fn Register.patch_for(self, event: Event) -> Patch {
   Patch { at: at else @book.size, event }
 }
 
+pub fn Register.wording(self, event: Event) -> Wording {
+  for line in @book {
+    if line.wordings.first_where(it => it.event == event) is some(found) { return found }
+  }
+
+  panic("the event isn't in the book")
+}
+
 // The other things that a line could say, given all that came before it.
 pub fn Register.alternatives(self, at: Size) -> List<Wording> {
   if @is_dry(at) { return [] }

@@ -1,5 +1,6 @@
 // A memory is told whenever its event stands, so its words have to be true in every such history.
 import ../rules/lives { Life }
+import ./events { Event }
 import ./lives/ashes
 import ./lives/baptistes
 import ./lives/crakes
@@ -19,4 +20,9 @@ pub const everyone: List<Life> = [
 
 pub fn life_of(person: Person) -> Life {
   everyone.first_where(life => life.person == person) else panic("everyone has a life")
+}
+
+// The people who have this event on their records.
+pub fn concerned(event: Event) -> List<Person> {
+  everyone.filter(life => life.memories.any(item => item.event == event)).map(life => life.person)
 }

@@ -1,0 +1,66 @@
+// One line of the register, which opens to show its causes.
+import icons { Icon }
+import ../desk
+import ../rules/dates
+import ../rules/reading { Reason, Row }
+import ../story/cast
+import ../story/events { Event }
+import ./bookmark
+
+fn text_of(entry: Event?) -> Text {
+  if entry is some(event) { desk.register.wording(event).text } else { "Nothing happens." }
+}
+
+pub view Entry(row: Row) {
+  live is_open = bookmark.open_line == row.at
+
+  <li id="line-{row.at}" class="entry mark-{row.mark.name}">
+    <button
+      id="entry-{row.at}"
+      class="plain"
+      aria-expanded={@is_open}
+      on.click={bookmark.toggle(row.at)}
+    >
+      <span class="date"><b>"{dates.year(row.date)}"</b>" "{dates.day_and_month(row.date)}</span>
+      <span class="wording"><span class="words">{text_of(row.entry)}</span></span>
+      if row.mark == :correctable {
+        <span class="tag"><Icon name={icons.brush}/>"correct"</span>
+      }
+      if row.mark == :dry_patch { <span class="tag"><Icon name={icons.lock}/>"dry"</span> }
+    </button>
+    if @is_open { <Details row={row}/> }
+  </li>
+}
+
+view Details(row: Row) {
+  live reasons = reading.reasons(desk.register, row.at)
+  live names = row.entry.map(event => cast.concerned(event).map(it => it.full_name())) else []
+
+  <div class="details">
+    if @reasons.is_empty() {
+      <p class="aside">"Nothing earlier in the book brought this about."</p>
+    } else {
+      <h3>"Because"</h3>
+      <ul class="reasons">
+        for reason in @reasons { <Because reason={reason}/> }
+      </ul>
+    }
+    if not @names.is_empty() {
+      <p class="aside names">"On the record of {@names.join(", ")}."</p>
+    }
+  </div>
+}
+
+view Because(reason: Reason) {
+  at = desk.register.patch_for(reason.event).at
+  year = dates.year(desk.register.book[at].date)
+
+  <li>
+    <button class="plain" on.click={bookmark.turn_to(at)}>
+      <b>
+        if reason.has_happened { "{year}: " } else { "{year}, never happened: " }
+      </b>
+      <span>{text_of(reason.event)}</span>
+    </button>
+  </li>
+}

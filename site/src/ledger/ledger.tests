@@ -1,0 +1,28 @@
+import test_tabs { css, open_tab }
+import ../steps { open_entry, years }
+
+with test_tabs
+
+test "the register can be narrowed to one person, and to what can be corrected" {
+  tab = open_tab("/")
+  tab.type("Whose record", "Colin Crake")
+  expect years(tab) == ["1948", "1964", "1971"]
+  tab.click("Correctable")
+  expect tab.is_visible("There are no such entries.")
+  tab.type("Whose record", "Dora Bell")
+  expect years(tab) == ["1946", "1949"]
+}
+
+test "an entry's causes can be followed back, even through a blank line" {
+  tab = open_tab("/")
+  tab.type("Whose record", "Nora Ash")
+  open_entry(tab, "below the weir")
+  expect tab.texts(css(".names")) == ["On the record of Nora Ash, Peter Ash."]
+  expect tab.texts(css(".reasons li")) == [
+    "1953: The river comes over in the night, and carries away the bridge.",
+    "1952, never happened: Peter Ash is taught to swim.",
+  ]
+  tab.click("1952, never happened: Peter Ash is taught to swim.")
+  expect tab.is_focused(css(".entry > button", showing: "Nothing happens."))
+  expect tab.texts(css(".reasons b")) == ["1951, never happened:", "1947, never happened:"]
+}

@@ -1,0 +1,61 @@
+// The register as the clerk reads it: what each line says, and why.
+import ../story/events { Event }
+import ./dates { Date }
+import ./register { Register }
+
+pub type Mark =
+  | plain
+  | correctable
+  | wet_patch
+  | rewritten  // The wet patch has changed this later line.
+  | dry_patch
+
+// `underneath` is what the line says under any wet fluid.
+pub data Row { key at: Size, date: Date, entry: Event?, underneath: Event?, mark: Mark }
+
+// An earlier event that a line depends on, by its having happened or by its not having.
+pub data Reason { key event: Event, has_happened: Bool }
+
+pub fn rows(register: Register) -> List<Row> {
+  var all = List<Row>()
+  for at, entry in register.entries() {
+    date = register.book[at].date
+    all.push(Row { at, date, entry, underneath: register.ink[at], mark: mark(register, at) })
+  }
+
+  all
+}
+
+fn mark(register: Register, at: Size) -> Mark {
+  if register.is_dry(at) { return :dry_patch }
+  if register.wet is some(wet) {
+    if wet.patch.at == at { return :wet_patch }
+    if wet.entries[at] != register.ink[at] { return :rewritten }
+  }
+
+  if register.alternatives(at).is_empty() { :plain } else { :correctable }
+}
+
+// Why a line says what it does, or why it's blank.
+pub fn reasons(register: Register, at: Size) -> List<Reason> {
+  entries = register.entries()
+  entry = entries[at]
+  causes = match entry {
+    some(event) => register.wording(event).causes
+    none => register.book[at].wordings.flat_map(it => it.causes).filter(it => not it.holds(entries))
+  }
+
+  var events = Set<Event>()
+  for cause in causes {
+    match cause {
+      :given(event) | :unless(event) => events.add(event)
+      :either(one, other) => {
+        for event in [one, other] {
+          if entry is none or entries.has(some(event)) { events.add(event) }
+        }
+      }
+    }
+  }
+
+  events.keys().map(event => Reason { event, has_happened: entries.has(some(event)) })
+}

@@ -1,0 +1,34 @@
+body { background: var(--wall); }
+
+.office {
+  display: flex;
+  flex-direction: column;
+  max-width: 1560px;
+  min-height: 100dvh;
+  margin: auto;
+  padding: 0 16px 16px;
+  color: var(--paper);
+  line-height: 1.35;
+}
+
+.office > main {
+  display: grid;
+  flex: 1;
+  grid-template-columns: minmax(0, 1fr);
+  align-content: start;
+  gap: 12px;
+}
+
+.masthead { display: flex; flex-wrap: wrap; align-items: center; gap: 4px 24px; padding: 8px 0; }
+.masthead h1 { margin: 0 auto 0 0; font-size: 1.4rem; font-weight: 400; letter-spacing: 0; }
+
+.window { overflow: hidden; border: 6px solid var(--wood); border-radius: 6px; background: var(--wood); }
+
+@media (min-width: 900px) {
+  .office > main { grid-template-columns: minmax(0, 1fr) minmax(0, 1fr); }
+  .window { grid-column: 1 / -1; }
+}
+
+@media (max-width: 600px) {
+  .office { padding: 0 8px 8px; }
+}
