@@ -2,6 +2,7 @@
 @import "./styles/office.css";
 @import "./styles/street.css";
 @import "./styles/ledger.css";
+@import "./styles/counter.css";
 
 @palette { color: #2b4a7c; gray: warm }
 

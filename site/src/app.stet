@@ -1,3 +1,4 @@
+import ./counter/counter { Counter }
 import ./desk
 import ./ledger/ledger { Ledger }
 import ./story/scenery
@@ -10,6 +11,7 @@ view Page() {
     </header>
     <main>
       <section class="window"><Street looks={scenery.street(desk.register.entries())}/></section>
+      <Counter/>
       <Ledger/>
     </main>
   </div>

@@ -1,8 +1,58 @@
-// The state of the game.
+// The state of the game: the moves that have been made, and how far the fluid has dried.
+import json { Json }
+import storage
+import ./rules/lives
+import ./rules/register { Refusal }
 import ./rules/week { Move }
+import ./story/cast
+import ./story/events { Event }
 import ./story/town
 
-var moves: List<Move> = []
+// A correction that changes more lives takes longer to dry, so that there's just time to hear them.
+const least_drying_seconds = 30
+const seconds_per_plea = 15
 
-pub live game = week.replay(town.as_found(), @moves)
+data Saved { moves: List<Move> = [] }
+Saved is Json
+
+live saved = storage.slot("withy-cross", Saved {})
+
+pub live game = week.replay(town.as_found(), @saved.value.moves)
 pub live register = @game.register
+pub live phase = @game.phase()
+pub live pleas = lives.pleas(cast.everyone, @register.ink, @register.entries())
+
+// This changes with each move, whichever tab it's made in.
+pub live turn = @saved.value.moves.size
+
+pub var is_kept_wet = false
+var seconds_dried = 0
+pub live drying_seconds = least_drying_seconds + seconds_per_plea * @pleas.size
+pub live seconds_left = @drying_seconds - @seconds_dried
+
+task dry_slowly {
+  run while @phase == :wet
+  restart on @turn
+
+  @seconds_dried = 0
+  while @seconds_left > 0 {
+    await sleep(1s)
+
+    // Nothing should become permanent while the player is looking at another tab.
+    if Window.is_visible() and not @is_kept_wet { @seconds_dried += 1 }
+  }
+
+  play(:let_dry)
+}
+
+pub fn keep_wet(is_kept: Bool) { @is_kept_wet = is_kept }
+
+pub fn play(move: Move) { @saved.change(it => it.moves.push(move)) }
+
+// Returns why the fluid wouldn't take, or none if it did.
+pub fn paint(event: Event) -> Refusal? {
+  var trial = copy @game
+  trial.play(:paint(event)) catch refusal { return refusal }
+  play(:paint(event))
+  none
+}

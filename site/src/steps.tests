@@ -4,3 +4,14 @@ import test_tabs { BrowserTab, css }
 pub fn open_entry(tab: BrowserTab, words: Str) { tab.click(css(".entry > button", showing: words)) }
 
 pub fn years(tab: BrowserTab) -> List<Text> { tab.texts(css(".entry .date b")) }
+
+pub fn entries(tab: BrowserTab) -> List<Text> { tab.texts(css(".entry .words")) }
+
+// Paints over the entry that has some words, with the wording that has some others.
+pub fn correct(tab: BrowserTab, old_words: Str, new_words: Str) {
+  if tab.attribute(css(".entry > button", showing: old_words), "aria-expanded") == "false" {
+    open_entry(tab, old_words)
+  }
+
+  tab.click(css(".details .brush", showing: new_words))
+}

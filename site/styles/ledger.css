@@ -23,7 +23,8 @@
 .ledger [role="tablist"] { margin: 0; border: 0; box-shadow: none; }
 .ledger [role="tab"][aria-selected="false"] { color: var(--faded-ink); }
 .ledger select { width: auto; min-height: 30px; height: 30px; padding-block: 0; background-color: #fff6; }
-.ledger [role="tabpanel"] { flex: 1; overflow-y: auto; margin: 0; padding: 0; scrollbar-color: #b5a37f #0000; }
+.ledger [role="tabpanel"] { flex: 1; min-height: 0; margin: 0; padding: 0; }
+.ledger .pages { height: 100%; overflow-y: auto; scrollbar-color: #b5a37f #0000; }
 .ledger :is(ol, ul) { margin: 0; padding: 0; list-style: none; }
 .ledger .nothing { padding: 2rem; color: var(--faded-ink); font-style: italic; text-align: center; }
 
@@ -53,7 +54,7 @@
 .mark-correctable .tag { padding: 2px 8px; border: 1px solid; border-radius: 1em; color: var(--blue-ink); }
 
 /* A dab of fluid, with the correction typed on top. */
-.mark-dry_patch .words {
+:is(.mark-dry_patch, .mark-wet_patch) .words {
   padding: 2px 8px;
   border-radius: 9px 14px 7px 12px / 12px 7px 14px 8px;
   background: #faf7ee;
@@ -64,6 +65,26 @@
   font: 600 0.9rem / 1.45 var(--typewriter);
 }
 
+.mark-wet_patch .words {
+  background: linear-gradient(var(--fluid) 60%, #e6edf5) 0 0 / 100% 100% no-repeat;
+  box-shadow: 0 2px 4px #0004;
+}
+
+.mark-rewritten .words { color: var(--blue-ink); }
+.entry del { display: block; margin-bottom: 2px; color: var(--faded-ink); font-size: 0.85rem; text-decoration-color: #9c332799; }
+
+@media (prefers-reduced-motion: no-preference) {
+  .mark-wet_patch .words { animation: brush-on 1.6s ease-out; }
+  .mark-rewritten .words { animation: soak-in 1.4s 1s backwards; }
+}
+
+@keyframes brush-on {
+  0% { background-size: 0 100%; }
+  0%, 50% { box-shadow: none; color: #0000; }
+  50% { background-size: 100% 100%; }
+}
+@keyframes soak-in { from { opacity: 0; } }
+
 .details { display: grid; gap: 6px; padding: 2px 14px 12px calc(var(--margin) + 12px); font-size: 0.95rem; }
 .details h3 { margin: 0; color: var(--faded-ink); font-size: 0.72rem; letter-spacing: 0.1em; text-transform: uppercase; }
 .details p { margin: 0; }
@@ -71,3 +92,20 @@
 
 .reasons button { display: block; padding: 2px 0; text-align: left; }
 .reasons span { color: var(--blue-ink); text-decoration: underline #21407a55; text-underline-offset: 3px; }
+
+.details .brush {
+  justify-content: flex-start;
+  height: auto;
+  padding: 7px 10px;
+  border: 1px dashed var(--blue-ink);
+  background: #fff8;
+  color: var(--blue-ink);
+  font-size: inherit;
+  line-height: 1.3;
+  text-align: left;
+  white-space: normal;
+}
+
+.details .brush:hover { border-style: solid; background: var(--fluid); }
+
+.refusal { width: 100%; margin: 0; padding: 6px 10px; border-radius: 4px; background: #f8d9cd; color: #7c241a; }

@@ -1,4 +1,6 @@
 // Where the clerk is in the register.
+import page
+import ../desk
 import ../rules/reading { Row }
 import ../story/cast
 import ../story/people { Person }
@@ -6,11 +8,33 @@ import ../story/people { Person }
 pub table Selection | label: Str {
   everything        | "All entries"
   correctable       | "Correctable"
+  wet               | "Wet"
 }
 
 pub var selection = Selection.everything
 pub var person: Person? = none
 pub var open_line: Size? = none
+var painted_line: Size = 0
+
+pub live selections = Selection.all.filter(it => it != :wet or desk.phase == :wet)
+
+// Painting shows what has changed, and wiping or drying goes back to that line in the whole book.
+task follow_the_brush {
+  restart on desk.turn
+
+  @person = none
+  @selection = if desk.phase == :wet { :wet } else { :everything }
+  if desk.register.wet is some(wet) { (@painted_line, @open_line) = (wet.patch.at, none) }
+  await next_draw()
+  bring_to_top(@painted_line)
+}
+
+// This scrolls only the book, so that a phone's screen stays on the counter.
+fn bring_to_top(at: Size) {
+  list = page.rect("#lines") else return
+  line = page.rect("#line-{at}") else return
+  Window.scroll("pages", 0, (line.y - list.y).to_int_clamped(0, 100_000))
+}
 
 pub fn select(chosen: Selection) { @selection = chosen }
 
@@ -39,5 +63,6 @@ pub fn shows(row: Row) -> Bool {
     // A blank line is left out, unless a reason has led to it.
     :everything => not events.is_empty() or @open_line == row.at
     :correctable => row.mark == :correctable
+    :wet => row.mark is :wet_patch | :rewritten
   }
 }

@@ -1,4 +1,4 @@
-// One line of the register, which opens to show its causes.
+// One line of the register, which opens to show its causes and what else it could say.
 import icons { Icon }
 import ../desk
 import ../rules/dates
@@ -6,6 +6,7 @@ import ../rules/reading { Reason, Row }
 import ../story/cast
 import ../story/events { Event }
 import ./bookmark
+import ./brush { Brush }
 
 fn text_of(entry: Event?) -> Text {
   if entry is some(event) { desk.register.wording(event).text } else { "Nothing happens." }
@@ -22,7 +23,12 @@ pub view Entry(row: Row) {
       on.click={bookmark.toggle(row.at)}
     >
       <span class="date"><b>"{dates.year(row.date)}"</b>" "{dates.day_and_month(row.date)}</span>
-      <span class="wording"><span class="words">{text_of(row.entry)}</span></span>
+      <span class="wording">
+        if row.underneath != row.entry and row.underneath is not none {
+          <del>{text_of(row.underneath)}</del>
+        }
+        <span class="words">{text_of(row.entry)}</span>
+      </span>
       if row.mark == :correctable {
         <span class="tag"><Icon name={icons.brush}/>"correct"</span>
       }
@@ -37,6 +43,8 @@ view Details(row: Row) {
   live names = row.entry.map(event => cast.concerned(event).map(it => it.full_name())) else []
 
   <div class="details">
+    if row.mark == :correctable { <Alternatives at={row.at}/> }
+    if row.mark == :dry_patch { <p>"This has dried, and can never be changed."</p> }
     if @reasons.is_empty() {
       <p class="aside">"Nothing earlier in the book brought this about."</p>
     } else {
@@ -49,6 +57,20 @@ view Details(row: Row) {
       <p class="aside names">"On the record of {@names.join(", ")}."</p>
     }
   </div>
+}
+
+view Alternatives(at: Size) {
+  match desk.phase {
+    :open => {
+      <h3>"Paint over it, and write"</h3>
+      for other in desk.register.alternatives(at) key other.event {
+        <Brush writes={other.event}>{other.text}</Brush>
+      }
+    }
+    :wet => <p>"Another correction is still wet. Wipe that off, and you can try this."</p>
+    :closed => <p>"The bottle is put away until the morning."</p>
+    :over => <p>"The bottle is empty."</p>
+  }
 }
 
 view Because(reason: Reason) {

@@ -14,7 +14,7 @@ pub view Ledger() {
       <tabs.Tabs
         id="entries"
         aria-label="Entries to show"
-        items={Selection.all}
+        items={bookmark.selections}
         selected={bookmark.selection}
         on.select={bookmark.select(value)}
       >
@@ -32,10 +32,12 @@ pub view Ledger() {
       </select>
     </header>
     <tabs.Panel id="entries">
-      <ol>
-        for row in @rows { <Entry row={row}/> }
-      </ol>
-      if @rows.is_empty() { <p class="nothing">"There are no such entries."</p> }
+      <div id="pages" class="pages">
+        <ol id="lines">
+          for row in @rows { <Entry row={row}/> }
+        </ol>
+        if @rows.is_empty() { <p class="nothing">"There are no such entries."</p> }
+      </div>
     </tabs.Panel>
   </section>
 }

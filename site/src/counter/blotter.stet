@@ -1,0 +1,27 @@
+// The clock and the two choices, while a correction is wet.
+import icons { Icon }
+import ../desk
+
+const hurry_seconds = 15
+
+pub view Blotter() {
+  live left = desk.seconds_left
+
+  <footer class="blotter" class.hurry={@left <= hurry_seconds}>
+    <div class="wetness" style.width="{100.0 * F64(@left) / F64(desk.drying_seconds)}%"></div>
+    <div class="countdown">
+      <b role="timer">"Dries in {@left / 60}:{(@left % 60).zero_pad(2)}"</b>
+      <label>
+        <input type="checkbox" checked={desk.is_kept_wet} on.change={desk.keep_wet(checked)}/>
+        "Keep it wet"
+      </label>
+    </div>
+    <button on.click={desk.play(:wipe)}><Icon name={icons.eraser}/>"Wipe it off"</button>
+    <button class="fluid" on.click={desk.play(:let_dry)}>
+      <Icon name={icons.wind}/>"Let it set"
+    </button>
+    <span class="sr-only" role="status">
+      if @left <= hurry_seconds { "The fluid is nearly dry." }
+    </span>
+  </footer>
+}

@@ -1,0 +1,78 @@
+import test_tabs { css, open_tab, role, wait }
+import ./steps { correct, entries, open_entry, years }
+
+with test_tabs
+
+test "painting shows the entries that change, and wiping restores every one" {
+  tab = open_tab("/")
+  found = entries(tab)
+  correct(tab, "want of a stamp", "reaches the Minister")
+  expect years(tab) == ["1965", "1966", "1970", "1973", "1973"]
+  expect entries(tab)[2] == "Nothing happens."
+  expect tab.texts(css(".entry del"))[1] == "The last train leaves Withy Cross."
+  tab.click("Wipe it off")
+  expect entries(tab) == found and tab.count(css(".entry del")) == 0
+}
+
+test "left alone, a correction that changes four lives dries in ninety seconds, for good" {
+  tab = open_tab("/")
+  correct(tab, "want of a stamp", "reaches the Minister")
+  expect tab.is_visible("Dries in 1:30")
+  wait(89.5s)
+  expect tab.is_visible("Dries in 0:01")
+  wait(1s)
+  expect not tab.is_visible("Wipe it off")
+  tab.reload()
+  expect tab.texts(css(".mark-dry_patch .date b")) == ["1929", "1965"]
+  open_entry(tab, "reaches the Minister")
+  expect tab.is_visible("This has dried, and can never be changed.")
+  expect tab.count(css(".details .brush")) == 0
+}
+
+test "the fluid doesn't dry while it's kept wet, or while the tab is hidden" {
+  tab = open_tab("/")
+  correct(tab, "want of a stamp", "reaches the Minister")
+  tab.click("Keep it wet")
+  wait(2m)
+  tab.click("Keep it wet")
+  tab.hide()
+  wait(2m)
+  tab.show()
+  expect tab.is_visible("Dries in 1:30")
+}
+
+test "a second try gets the whole of its own drying time" {
+  tab = open_tab("/")
+  correct(tab, "want of a stamp", "reaches the Minister")
+  wait(85s)
+  tab.click("Wipe it off")
+  wait(10s)
+  correct(tab, "darts final", "stays at the mill")
+  wait(10.5s)
+  expect tab.texts(role(:timer)) == ["Dries in 1:05"]
+}
+
+test "nothing else can be painted while one correction is wet" {
+  tab = open_tab("/")
+  correct(tab, "want of a stamp", "reaches the Minister")
+  tab.click("All entries")
+  open_entry(tab, "darts final")
+  expect tab.count(css(".brush")) == 0
+}
+
+test "two tabs share one register, and a reload leaves it wet" {
+  (tab, other) = (open_tab("/"), open_tab("/"))
+  correct(tab, "want of a stamp", "reaches the Minister")
+  tab.reload()
+  expect tab.is_visible("Wipe it off") and entries(other) == entries(tab)
+  wait(2m)
+  expect tab.count(css(".mark-dry_patch")) == 2 and entries(other) == entries(tab)
+}
+
+test "a saved game that can't be read is a new game" {
+  tab = open_tab("/")
+  found = entries(tab)
+  tab.store(:local, "withy-cross", `{"moves": ["burn_it"]}`)
+  tab.reload()
+  expect entries(tab) == found
+}
