@@ -1,0 +1,51 @@
+import ../rules/register { Register }
+import ../rules/visits { Outcome, caller }
+import ../rules/week { Weekday }
+import ./cast { life_of }
+import ./events { Event }
+import ./every_town { every_town }
+import ./town
+
+fn corrected(event: Event) -> Register {
+  var found = town.as_found()
+  found.paint(found.patch_for(event))
+  found.let_dry()
+  found
+}
+
+fn outcome_of(visit: Visit, event: Event) -> Outcome {
+  visit.outcome(life_of(visit.person), town.as_found().ink, corrected(event).ink)
+}
+
+test "who comes, and what they say, follows from the corrections so far" {
+  expect caller(everyone, :tuesday, town.as_found().ink) == clement_worried
+  expect caller(everyone, :tuesday, corrected(:train_caught).ink) == clement_bereaved
+  expect caller(everyone, :tuesday, corrected(:vote_for_wall).ink) is none
+}
+
+test "a wish can be granted in another way, or can cost the visitor their life" {
+  expect outcome_of(nora, :billet_at_inn) == :content
+  expect outcome_of(nora, :train_caught) == :disappointed
+  expect outcome_of(walter, :petition_arrives) == :gone
+}
+
+test "in every town, a visitor is alive, and asks for something that would help or is barred by a dry entry" {
+  set_time_limit(120s)
+  var speeches = Set<Text>()
+  for found in every_town() {
+    for visit in Weekday.all.filter_map(day => caller(everyone, day, found.ink)) {
+      speeches.add(visit.speech)
+      expect life_of(visit.person).whereabouts(found.ink) is :in_town | :away
+      expect not visit.content_if.holds(found.ink)
+      var painted = copy found
+      painted.paint(found.patch_for(visit.asks)) catch refusal {
+        expect refusal is :already_dry | :would_undo(_)
+        continue
+      }
+
+      expect visit.content_if.holds(painted.entries())
+    }
+  }
+
+  expect speeches.size == everyone.size
+}
