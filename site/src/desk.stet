@@ -3,10 +3,12 @@ import json { Json }
 import storage
 import ./rules/lives
 import ./rules/register { Refusal }
+import ./rules/visits
 import ./rules/week { Move }
 import ./story/cast
 import ./story/events { Event }
 import ./story/town
+import ./story/visitors
 
 // A correction that changes more lives takes longer to dry, so that there's just time to hear them.
 const least_drying_seconds = 30
@@ -20,6 +22,7 @@ live saved = storage.slot("withy-cross", Saved {})
 pub live game = week.replay(town.as_found(), @saved.value.moves)
 pub live register = @game.register
 pub live phase = @game.phase()
+pub live visit = visits.caller(visitors.everyone, @game.today, @game.this_morning())
 pub live pleas = lives.pleas(cast.everyone, @register.ink, @register.entries())
 
 // This changes with each move, whichever tab it's made in.

@@ -15,3 +15,22 @@ pub fn correct(tab: BrowserTab, old_words: Str, new_words: Str) {
 
   tab.click(css(".details .brush", showing: new_words))
 }
+
+pub fn speaker(tab: BrowserTab) -> Text { tab.texts(css(".speaker h2")).join("") }
+
+pub fn grant(tab: BrowserTab) {
+  tab.click("Paint it in")
+  set_and_go_home(tab)
+}
+
+pub fn set_and_go_home(tab: BrowserTab) {
+  tab.click("Let it set")
+  tab.click("Lock up for the night")
+}
+
+pub fn refuse(tab: BrowserTab, days: Int = 1) {
+  for _ in 0..days {
+    tab.click("Say it can’t be done")
+    tab.click("Lock up for the night")
+  }
+}

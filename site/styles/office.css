@@ -7,6 +7,7 @@ body { background: var(--wall); }
   min-height: 100dvh;
   margin: auto;
   padding: 0 16px 16px;
+  background: none;
   color: var(--paper);
   line-height: 1.35;
 }
@@ -21,12 +22,20 @@ body { background: var(--wall); }
 
 .masthead { display: flex; flex-wrap: wrap; align-items: center; gap: 4px 24px; padding: 8px 0; }
 .masthead h1 { margin: 0 auto 0 0; font-size: 1.4rem; font-weight: 400; letter-spacing: 0; }
+.masthead .today { margin: 0; color: var(--brass); font-size: 0.95rem; }
 
 .window { overflow: hidden; border: 6px solid var(--wood); border-radius: 6px; background: var(--wood); }
 
 @media (min-width: 900px) {
   .office > main { grid-template-columns: minmax(0, 1fr) minmax(0, 1fr); }
   .window { grid-column: 1 / -1; }
+}
+
+/* With room for it, the whole office is in view, and only the counter and the book scroll. */
+@media (min-width: 900px) and (min-height: 640px) {
+  .office { height: 100dvh; }
+  .office > main { grid-template-rows: auto minmax(0, 1fr); min-height: 0; }
+  .office .ledger { height: auto; }
 }
 
 @media (max-width: 600px) {

@@ -1,8 +1,26 @@
 import ../desk
 import ./blotter { Blotter }
+import ./visitor { Evening, QuietMorning, Request }
 
 pub view Counter() {
+  var drawn_turn = desk.turn
+
+  // A move removes the button that made it, so the focus comes here, where its result is.
+  task take_focus {
+    restart on desk.turn
+
+    if desk.turn != @drawn_turn { Window.focus("counter") }
+    @drawn_turn = desk.turn
+  }
+
   <section id="counter" class="counter" aria-label="The counter" tabindex="-1">
-    if desk.phase == :wet { <Blotter/> }
+    match desk.phase {
+      :open => {
+        if desk.visit is some(visit) { <Request visit={visit}/> } else { <QuietMorning/> }
+      }
+      :wet => <Blotter/>
+      :closed => <Evening/>
+      :over => {}
+    }
   </section>
 }

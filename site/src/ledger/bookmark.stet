@@ -14,19 +14,27 @@ pub table Selection | label: Str {
 pub var selection = Selection.everything
 pub var person: Person? = none
 pub var open_line: Size? = none
-var painted_line: Size = 0
 
 pub live selections = Selection.all.filter(it => it != :wet or desk.phase == :wet)
 
-// Painting shows what has changed, and wiping or drying goes back to that line in the whole book.
-task follow_the_brush {
+// After each move, the book falls open at the line that matters now.
+task follow_the_game {
   restart on desk.turn
 
+  at = line_in_question()
   @person = none
   @selection = if desk.phase == :wet { :wet } else { :everything }
-  if desk.register.wet is some(wet) { (@painted_line, @open_line) = (wet.patch.at, none) }
+  @open_line = if desk.phase == :open { at } else { none }
   await next_draw()
-  bring_to_top(@painted_line)
+  bring_to_top(at else 0)
+}
+
+fn line_in_question() -> Size? {
+  match desk.phase {
+    :open => desk.visit.map(visit => desk.register.patch_for(visit.asks).at)
+    :closed => desk.game.diary.last()?.correction?.at
+    :wet | :over => none
+  }
 }
 
 // This scrolls only the book, so that a phone's screen stays on the counter.

@@ -1,0 +1,63 @@
+import test_tabs { css, open_tab, role }
+import ../steps { correct, entries, grant, refuse, set_and_go_home, speaker }
+
+with test_tabs
+
+test "a visitor who's helped in another way forgets having asked" {
+  tab = open_tab("/")
+  expect speaker(tab) == "Edith Marsh"
+  correct(tab, "has the tea to get", "steps in")
+  tab.click("Let it set")
+  expect tab.is_visible("has forgotten asking")
+  tab.click("Lock up for the night")
+  expect speaker(tab) == "Clement Baptiste" and tab.has_text(css(".said"), "My daughter died")
+}
+
+test "a visitor who's refused still wants the same, and the register can't be painted that night" {
+  tab = open_tab("/")
+  expect tab.count(css(".brush")) == 3
+  tab.click("Say it can’t be done")
+  expect tab.is_visible("still wants to play to a full hall") and tab.count(css(".brush")) == 0
+}
+
+test "someone who has lost their reason to come doesn't come" {
+  tab = open_tab("/")
+  correct(tab, "By one vote", "river wall")
+  set_and_go_home(tab)
+  expect speaker(tab) == ""
+  tab.click("Close the counter")
+  tab.click("Lock up for the night")
+  expect speaker(tab) == "Dora Bell"
+}
+
+test "Walter can't have Monday's correction taken back" {
+  tab = open_tab("/")
+  grant(tab)
+  refuse(tab, days: 4)
+  before = entries(tab)
+  tab.click("Paint it in")
+  expect tab.has_text(role(:alert), "Nothing will shift it") and entries(tab) == before
+}
+
+test "the river wall won't take once a house has gone to the man whom the flood brought" {
+  tab = open_tab("/")
+  refuse(tab)
+  grant(tab)
+  refuse(tab)
+  tab.click("Paint it in")
+  expect tab.has_text(role(:alert), "sells Pear Tree House to Clement Baptiste")
+  correct(tab, "is billeted", "at the Ferryman")
+  tab.click("Let it set")
+  expect speaker(tab) == "Nora Ash" and tab.is_visible("has forgotten asking")
+}
+
+test "a double click makes one move" {
+  tab = open_tab("/")
+  tab.double_click("Paint it in")
+  expect tab.is_visible("Wipe it off")
+  tab.double_click("Wipe it off")
+  expect tab.is_visible("Paint it in")
+  tab.click("Say it can’t be done")
+  tab.double_click("Lock up for the night")
+  expect speaker(tab) == "Clement Baptiste" and tab.is_visible("Paint it in")
+}
