@@ -3,6 +3,7 @@
 @import "./styles/street.css";
 @import "./styles/ledger.css";
 @import "./styles/counter.css";
+@import "./styles/hearing.css";
 
 @palette { color: #2b4a7c; gray: warm }
 

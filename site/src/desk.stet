@@ -23,7 +23,12 @@ pub live game = week.replay(town.as_found(), @saved.value.moves)
 pub live register = @game.register
 pub live phase = @game.phase()
 pub live visit = visits.caller(visitors.everyone, @game.today, @game.this_morning())
+
+// The visitor is at the counter already, and those in the corrected entry are next to arrive.
 pub live pleas = lives.pleas(cast.everyone, @register.ink, @register.entries())
+  .sorted_by(plea => (plea.person != @visit?.person, not @first_concerned.has(plea.person)))
+
+live first_concerned = @register.wet.map(wet => cast.concerned(wet.patch.event)) else []
 
 // This changes with each move, whichever tab it's made in.
 pub live turn = @saved.value.moves.size

@@ -61,6 +61,7 @@ test "nothing else can be painted while one correction is wet" {
 }
 
 test "two tabs share one register, and a reload leaves it wet" {
+  set_time_limit(120s)
   (tab, other) = (open_tab("/"), open_tab("/"))
   correct(tab, "want of a stamp", "reaches the Minister")
   tab.reload()

@@ -1,7 +1,6 @@
 .counter {
   display: flex;
   flex-direction: column;
-  min-height: 0;
   border-radius: 6px;
   outline: none;
   background: radial-gradient(ellipse at 18% 35%, #48635a, #2b403a 70%);
@@ -46,9 +45,7 @@
   flex: 1;
   align-content: safe center;
   gap: 10px;
-  overflow: hidden auto;
   padding: 12px 16px;
-  scrollbar-color: #7d9188 #0000;
 }
 
 .narration { max-width: 30em; margin: 0 auto; font-size: 1.15rem; font-style: italic; text-align: center; }
@@ -66,7 +63,7 @@
 
 .fading .portrait { opacity: 0.6; filter: grayscale(0.85) brightness(1.25); }
 
-.speaker { display: grid; grid-template-columns: 150px minmax(0, 1fr); align-items: start; gap: 18px; }
+.speaker { display: grid; grid-template-columns: var(--portrait, 150px) minmax(0, 1fr); align-items: start; gap: 18px; }
 .speaker figure { margin: 0; text-align: center; }
 .speaker figcaption { margin: 0; color: inherit; }
 .speaker figcaption p { margin: 4px 0 0; font-size: 0.88rem; font-style: italic; line-height: 1.2; }

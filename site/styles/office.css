@@ -1,4 +1,4 @@
-body { background: var(--wall); }
+html, body { background: var(--wall); }
 
 .office {
   display: flex;
@@ -27,15 +27,11 @@ body { background: var(--wall); }
 .window { overflow: hidden; border: 6px solid var(--wood); border-radius: 6px; background: var(--wood); }
 
 @media (min-width: 900px) {
-  .office > main { grid-template-columns: minmax(0, 1fr) minmax(0, 1fr); }
+  .office > main { grid-template-columns: minmax(0, 1fr) minmax(0, 1fr); grid-template-rows: auto 1fr; }
   .window { grid-column: 1 / -1; }
-}
 
-/* With room for it, the whole office is in view, and only the counter and the book scroll. */
-@media (min-width: 900px) and (min-height: 640px) {
-  .office { height: 100dvh; }
-  .office > main { grid-template-rows: auto minmax(0, 1fr); min-height: 0; }
-  .office .ledger { height: auto; }
+  /* The book is as tall as the counter beside it, however many entries it shows. */
+  .office .ledger { height: auto; min-height: 22rem; contain: size; }
 }
 
 @media (max-width: 600px) {

@@ -1,5 +1,6 @@
 import ../desk
 import ./blotter { Blotter }
+import ./hearing { Hearing }
 import ./visitor { Evening, QuietMorning, Request }
 
 pub view Counter() {
@@ -18,7 +19,10 @@ pub view Counter() {
       :open => {
         if desk.visit is some(visit) { <Request visit={visit}/> } else { <QuietMorning/> }
       }
-      :wet => <Blotter/>
+      :wet => {
+        <Hearing key={desk.turn} pleas={desk.pleas}/>
+        <Blotter/>
+      }
       :closed => <Evening/>
       :over => {}
     }

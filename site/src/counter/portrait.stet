@@ -83,8 +83,8 @@ view FrontHair(looks: Likeness) {
 view Accessory(extra: Extra, looks: Likeness) {
   match extra {
     :glasses => {
-      <circle cx="49" cy="62" r="7.5" fill="#fff3"/>
-      <circle cx="71" cy="62" r="7.5" fill="#fff3"/>
+      <circle cx="49" cy="62" r="7.5"/>
+      <circle cx="71" cy="62" r="7.5"/>
       <path d="M57 61 h6 M41 61 l-7 -2 M79 61 l7 -2"/>
     }
     :moustache => <path

@@ -9,9 +9,9 @@ pub view Speaker(
   is_fading: Bool = false,
   children: view(),
 ) {
-  <div class="speaker">
+  <div class="speaker" aria-live="polite">
     <figure class.fading={is_fading}>
-      <Portrait person={person} mood={mood}/>
+      <Portrait key={person} person={person} mood={mood}/>
       <figcaption><h2>{person.full_name()}</h2><p>{caption}</p></figcaption>
     </figure>
     <div class="speech">children()</div>

@@ -40,7 +40,7 @@ fn line_in_question() -> Size? {
 // This scrolls only the book, so that a phone's screen stays on the counter.
 fn bring_to_top(at: Size) {
   list = page.rect("#lines") else return
-  line = page.rect("#line-{at}") else return
+  line = page.rect("#line-{at}") else list
   Window.scroll("pages", 0, (line.y - list.y).to_int_clamped(0, 100_000))
 }
 

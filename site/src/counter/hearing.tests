@@ -1,0 +1,37 @@
+import test_tabs { css, open_tab }
+import ../steps { correct, speaker }
+
+with test_tabs
+
+test "those whose lives change come to plead, and each one's side shows once they're heard" {
+  tab = open_tab("/")
+  tab.click("Paint it in")
+  expect tab.texts(css(".queue .name")) == ["Edith", "Walter", "June", "Clement", "Ruth", "Josie"]
+  expect tab.texts(css(".queue .fading .name")) == ["June", "Josie"]
+  expect tab.texts(css(".queue .side")) == ["keep"]
+  for _ in 0..6 { tab.click("Next, please") }
+  expect tab.texts(css(".queue .side")) == ["keep", "wipe", "wipe", "wipe", "wipe", "wipe"]
+  expect speaker(tab) == "Edith Marsh"
+}
+
+test "a plea has each memory under the life that it belongs to" {
+  tab = open_tab("/")
+  tab.click("Paint it in")
+  tab.click(css(".queue [role=tab]", showing: "Josie"))
+  expect tab.texts(css(".in-old_ink p")) == ["I’ve a bad chest, so I hold the coats at netball."]
+  expect tab.texts(css(".in-wet_fluid p")) == ["It was snowing. Daddy was carrying me. I was two."]
+  expect tab.is_visible("will be dead when it dries")
+    and tab.is_visible("“But why? What did I do?”")
+}
+
+test "another correction brings its own queue, and nobody stays once it's dry" {
+  tab = open_tab("/")
+  tab.click("Paint it in")
+  tab.click(css(".queue [role=tab]", showing: "Josie"))
+  tab.click("Wipe it off")
+  correct(tab, "darts final", "stays at the mill")
+  expect tab.texts(css(".queue .name")) == ["Frank", "June", "Nora"]
+  expect speaker(tab) == "Frank Sallow"
+  tab.click("Let it set")
+  expect tab.count(css(".queue")) == 0
+}

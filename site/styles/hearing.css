@@ -1,0 +1,26 @@
+.hearing { display: flex; flex: 1; flex-direction: column; min-height: 0; }
+.hearing .floor { margin: 0; padding-block: 8px; }
+.hearing .speaker { --portrait: 128px; }
+
+.queue { flex: none; gap: 2px; overflow-x: auto; margin: 0; padding: 4px 10px 0; border: 0; border-radius: 6px 6px 0 0; background: #0003; box-shadow: none; }
+.queue [role="tab"] { flex: none; height: auto; margin: 0; padding: 0 6px 2px; border: 0; border-radius: 6px 6px 0 0; color: var(--paper); }
+.queue [role="tab"]:hover { background: #fff1; }
+.queue [role="tab"][aria-selected="true"] { background: #ffffff24; box-shadow: inset 0 -2px var(--brass); }
+.queue [role="tab"]::after { content: none; }
+
+.waiting { position: relative; display: grid; justify-items: center; min-width: 44px; font-size: 0.78rem; line-height: 1.3; }
+.waiting .portrait { width: 40px; stroke-width: 2.5; }
+.waiting .side { position: absolute; bottom: 17px; padding: 0 5px; border-radius: 6px; font-size: 0.68rem; font-weight: 700; line-height: 1.15; }
+.wants-wet_fluid { background: var(--fluid); color: var(--blue-ink); }
+.wants-old_ink { background: var(--red-ink); color: #fff; }
+
+.hearing .speech { padding: 10px; }
+.two-lives { display: grid; grid-template-columns: 1fr 1fr; gap: 8px; min-height: 9.2rem; }
+.life { padding: 7px 10px; border-radius: 6px; font-size: 0.94rem; line-height: 1.22; }
+.life p + p { margin-top: 6px; }
+.in-old_ink { background: #e8d9b5; }
+.in-wet_fluid { background: var(--fluid); box-shadow: 0 1px 3px #0003; color: var(--blue-ink); }
+
+.last-word { display: flex; align-items: center; justify-content: space-between; gap: 10px; min-height: 2.4rem; padding-left: 6px; }
+.last-word .said { font-size: 1rem; font-weight: 700; line-height: 1.2; }
+.last-word button { flex: none; }
