@@ -1,9 +1,9 @@
+import widgets/tooltips
 import ./counter/counter { Counter }
 import ./desk
 import ./ledger/ledger { Ledger }
 import ./rules/week { Weekday }
-import ./story/scenery
-import ./street/street { Street }
+import ./street/window { OfficeWindow }
 
 view Page() {
   <div class="office light">
@@ -14,9 +14,10 @@ view Page() {
       </p>
     </header>
     <main>
-      <section class="window"><Street looks={scenery.street(desk.register.entries())}/></section>
+      <OfficeWindow/>
       <Counter/>
       <Ledger/>
     </main>
+    <tooltips.Tooltips/>
   </div>
 }

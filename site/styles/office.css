@@ -24,7 +24,7 @@ html, body { background: var(--wall); }
 .masthead h1 { margin: 0 auto 0 0; font-size: 1.4rem; font-weight: 400; letter-spacing: 0; }
 .masthead .today { margin: 0; color: var(--brass); font-size: 0.95rem; }
 
-.window { overflow: hidden; border: 6px solid var(--wood); border-radius: 6px; background: var(--wood); }
+.window { position: relative; overflow: hidden; border: 6px solid var(--wood); border-radius: 6px; background: var(--wood); }
 
 @media (min-width: 900px) {
   .office > main { grid-template-columns: minmax(0, 1fr) minmax(0, 1fr); grid-template-rows: auto 1fr; }

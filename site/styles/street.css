@@ -1,6 +1,22 @@
+.glass { overflow-x: auto; scrollbar-color: var(--brass) var(--wood); }
+
+.sill { --primary: var(--brass); display: flex; flex-wrap: wrap; justify-content: space-between; gap: 0 12px; font-size: 0.88rem; }
+.sill label { display: flex; align-items: center; gap: 8px; min-height: 30px; color: var(--paper); font-size: inherit; font-weight: 400; white-space: nowrap; }
+.sill input { margin-block: 0; }
+.years b { font-variant-numeric: tabular-nums; }
+.years input { width: 140px; }
+
+@media (min-width: 1100px) {
+  .sill { position: absolute; inset: 6px 6px auto; }
+  .sill label { padding: 0 12px; border-radius: 15px; background: #1f2f2bcc; }
+}
+
 .street {
   display: block;
   width: 100%;
+  min-width: 960px;
+  height: max(216px, clamp(19vw, 36dvh, 22vw));
+  max-height: 340px;
   fill: none;
   stroke: #3a2f2a;
   stroke-width: 1.5;
@@ -18,6 +34,7 @@
 .street text.large { font-size: 25px; letter-spacing: 2px; }
 
 .smoke circle { opacity: 0; }
+.whiteout { stroke: var(--fluid); stroke-width: 30; stroke-dasharray: 1; filter: drop-shadow(0 2px 2px #0005); }
 
 @media (prefers-reduced-motion: no-preference) {
   .smoke circle { animation: smoke 6s linear infinite; }
@@ -25,6 +42,11 @@
   .smoke circle:nth-child(3) { animation-delay: -4s; }
   .clouds { animation: drift 50s ease-in-out infinite alternate; }
   .ripples { animation: ripple 14s linear infinite; }
+  .strolling { animation: stroll ease-in-out infinite alternate; }
+  .leg { transform-origin: 0 -11px; animation: stride 0.7s ease-in-out infinite alternate; }
+  .leg + .leg { animation-direction: alternate-reverse; }
+  .whiteout { animation: white-out 0.9s linear; }
+  .redrawn { animation: redraw 2.2s; }
   .bobbing { animation: bob 2.4s ease-in-out infinite alternate; }
 }
 
@@ -35,3 +57,15 @@
 @keyframes drift { to { transform: translateX(70px); } }
 @keyframes ripple { to { stroke-dashoffset: 140; } }
 @keyframes bob { to { transform: translateY(3px); } }
+@keyframes stroll { to { transform: translateX(56px); } }
+@keyframes stride {
+  from { transform: rotate(-12deg); }
+  to { transform: rotate(12deg); }
+}
+@keyframes white-out { from { stroke-dashoffset: 1; } }
+
+/* A building is inked on the fluid in outline, and then coloured in. */
+@keyframes redraw {
+  0%, 30% { opacity: 0; fill-opacity: 0; }
+  60% { opacity: 1; fill-opacity: 0; }
+}

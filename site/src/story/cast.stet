@@ -26,3 +26,7 @@ pub fn life_of(person: Person) -> Life {
 pub fn concerned(event: Event) -> List<Person> {
   everyone.filter(life => life.memories.any(item => item.event == event)).map(life => life.person)
 }
+
+pub fn in_town(history: [Event?]) -> List<Person> {
+  everyone.filter(life => life.whereabouts(history) == :in_town).map(life => life.person)
+}

@@ -65,10 +65,10 @@ pub view Bridge(look: Look) {
 }
 
 pub view RiverWall() {
-  <rect x="-410" y="27" width="1434" height="29" fill="#b5ad9c"/>
-  <path d="M-410 33 h1434 M-410 45 h1434" stroke-width="1"/>
+  <rect x="-540" y="27" width="1434" height="29" fill="#b5ad9c"/>
+  <path d="M-540 33 h1434 M-540 45 h1434" stroke-width="1"/>
   <path
-    d="M-410 39 h1434 M-394 51 h1418"
+    d="M-540 39 h1434 M-524 51 h1418"
     stroke-width="11"
     stroke-linecap="butt"
     stroke-dasharray="1 31"
@@ -76,10 +76,10 @@ pub view RiverWall() {
 }
 
 pub view Lifebelt() {
-  <path d="M148 50 v-30" stroke="#5b4636" stroke-width="4"/>
-  <circle cx="148" cy="28" r="9" stroke="#fffaf0" stroke-width="6"/>
+  <path d="M18 50 v-30" stroke="#5b4636" stroke-width="4"/>
+  <circle cx="18" cy="28" r="9" stroke="#fffaf0" stroke-width="6"/>
   <circle
-    cx="148"
+    cx="18"
     cy="28"
     r="9"
     stroke="#c9483c"
@@ -87,5 +87,5 @@ pub view Lifebelt() {
     stroke-linecap="butt"
     stroke-dasharray="7.07"
   />
-  <Flowers x={158} y={46}/>
+  <Flowers x={28} y={46}/>
 }

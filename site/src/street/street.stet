@@ -1,40 +1,72 @@
 // Bridge Street, as it's seen across the river from the office window.
+import ../story/people { Person }
 import ../story/scenery { Look, Plot }
 import ./backdrop { Backdrop }
 import ./east_end
 import ./riverside
+import ./townsfolk { Walker }
 import ./west_end
 
 const ground = 270
 
-table left_edge(plot: Plot) -> Int {
-  :station => 12
-  :cottage => 266
-  :inn     => 390
-  :shop    => 566
-  :square  => 716
-  :house   => 816
-  :corner  => 1040
-  :mill    => 1222
-  :bridge  => 1422
-  :hills   => 1356
-  :bank    => 400
+// Where a plot begins, and how wide and how high the fluid has to be brushed to cover it.
+table extent(plot: Plot) -> (Int, Int, Int) {
+  :station => (12, 236, 150)
+  :cottage => (266, 124, 172)
+  :inn     => (390, 176, 192)
+  :shop    => (566, 148, 204)
+  :square  => (716, 96, 160)
+  :house   => (816, 210, 184)
+  :corner  => (1040, 168, 176)
+  :mill    => (1222, 186, 210)
+  :bridge  => (1422, 168, 44)
+  :hills   => (1356, 244, 116)
+  :bank    => (530, 60, -22)
 }
 
-pub view Street(looks: List<Look>) {
-  <svg class="street" viewBox="0 0 1600 360" role="group" aria-label="Bridge Street">
+// Whatever doesn't look as it did `earlier` is drawn on a patch of fluid.
+pub view Street(looks: List<Look>, earlier: List<Look>, people: List<Person>, year: Int) {
+  <svg
+    class="street"
+    viewBox="0 0 1600 360"
+    preserveAspectRatio="xMidYMax slice"
+    role="group"
+    aria-label="Bridge Street"
+  >
     <Backdrop/>
+    for look in looks {
+      if not earlier.has(look) { <Whiteout plot={look.plot}/> }
+    }
     for look in looks {
       <g
         class="plot"
+        class.redrawn={not earlier.has(look)}
         role="img"
         aria-label={look.description}
-        transform="translate({left_edge(look.plot)} {ground})"
+        data-tip={look.description}
+        transform="translate({extent(look.plot).0} {ground})"
       >
         <Building look={look}/>
       </g>
     }
+    for person in people { <Walker person={person} year={year}/> }
   </svg>
+}
+
+view Whiteout(plot: Plot) {
+  (left, width, height) = extent(plot)
+
+  // The bank is the one plot that's on the near side of the road.
+  bottom = if plot == :bank { ground + 46 } else { ground - 10 }
+
+  <path class="whiteout" pathLength="1" d={brush_strokes(left, width, ground - height, bottom)}/>
+}
+
+// A zigzag, whose strokes end unevenly as a hand's would.
+fn brush_strokes(left: Int, width: Int, top: Int, bottom: Int) -> Text {
+  var path = "M{left} {bottom}"
+  for x in left..left + width by 22 { path.add(" L{x + 10} {top - x * 7 % 19} L{x + 14} {bottom}") }
+  path
 }
 
 view Building(look: Look) {

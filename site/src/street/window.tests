@@ -1,0 +1,39 @@
+import test_tabs { BrowserTab, css, open_tab, role }
+import ../steps { correct }
+
+with test_tabs
+
+fn shows(tab: BrowserTab, label: Str) -> Bool { tab.is_visible(role(:img, label)) }
+
+test "a correction redraws just the buildings and people that it changes" {
+  tab = open_tab("/")
+  correct(tab, "is billeted", "at the Ferryman")
+  expect shows(tab, "The Ferryman, with boats for hire") and tab.count(css(".bobbing")) == 3
+  expect shows(tab, "Robin Ash") and not shows(tab, "A lifebelt and flowers, for Peter")
+  expect tab.count(css(".whiteout")) == 2 and tab.count(css(".walker")) == 14
+
+  tab.click("Show it as it was")
+  expect shows(tab, "A lifebelt and flowers, for Peter") and not shows(tab, "Robin Ash")
+  expect tab.count(css(".whiteout")) == 0 and tab.count(css(".walker")) == 11
+}
+
+test "the street is untouched in the years before a correction" {
+  tab = open_tab("/")
+  correct(tab, "By one vote", "swimming baths")
+  tab.type("Year", "1950")
+  expect shows(tab, "Allotments") and tab.count(css(".whiteout")) == 0
+  tab.type("Year", "1951")
+  expect tab.count(css(".whiteout")) == 1
+  expect tab.texts(css(".street text"))
+    == ["WITHY CROSS", "PIANO 6d", "THE FERRYMAN", "CRAKE, BUILDER", "PUBLIC BATHS", "WITHY MILLS"]
+}
+
+test "a move brings the window back to the town as it is now" {
+  tab = open_tab("/")
+  tab.click("Paint it in")
+  tab.click("Show it as it was")
+  tab.type("Year", "1940")
+  tab.click("Wipe it off")
+  tab.click("Paint it in")
+  expect tab.is_visible("Bridge Street in 1974") and shows(tab, "No. 2, with a blue plaque")
+}
