@@ -4,6 +4,7 @@
 @import "./styles/ledger.css";
 @import "./styles/counter.css";
 @import "./styles/hearing.css";
+@import "./styles/ending.css";
 
 @palette { color: #2b4a7c; gray: warm }
 

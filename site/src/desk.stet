@@ -57,6 +57,8 @@ pub fn keep_wet(is_kept: Bool) { @is_kept_wet = is_kept }
 
 pub fn play(move: Move) { @saved.change(it => it.moves.push(move)) }
 
+pub fn begin_again() { @saved.set(Saved {}) }
+
 // Returns why the fluid wouldn't take, or none if it did.
 pub fn paint(event: Event) -> Refusal? {
   var trial = copy @game

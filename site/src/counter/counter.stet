@@ -1,4 +1,5 @@
 import ../desk
+import ../ending/diary { Diary }
 import ./blotter { Blotter }
 import ./hearing { Hearing }
 import ./visitor { Evening, QuietMorning, Request }
@@ -24,7 +25,7 @@ pub view Counter() {
         <Blotter/>
       }
       :closed => <Evening/>
-      :over => {}
+      :over => <Diary/>
     }
   </section>
 }

@@ -1,0 +1,60 @@
+import test_tabs { css, open_tab, role }
+import ../steps { correct, entries, grant, refuse, set_and_go_home, speaker }
+
+with test_tabs
+
+test "the ending tells what the week changed, and who was only glimpsed" {
+  tab = open_tab("/")
+  refuse(tab, days: 3)
+  tab.click("Paint it in")
+  tab.click("Wipe it off")
+  refuse(tab)
+  grant(tab)
+  grant(tab)
+
+  // Frank's correction changes five lines, and Walter's another five.
+  expect tab.texts(css(".total"))[0].starts_with("2 corrections changed 10 entries.")
+  expect tab.texts(css(".diary li p"))[3..] == [
+    "Nothing was changed. Nora went home without.",
+    "Frank Sallow, night watchman, stays at the mill, and misses the darts. Frank went home content.",
+    "Walter Finch’s petition to save the railway reaches the Minister. Walter wasn’t there to be told.",
+  ]
+  expect tab.texts(css(".remembered h3")) == [
+    "Edith Marsh would not thank you", "Walter Finch is dead", "June Finch would not thank you",
+    "Nora Ash would not thank you", "Clement Baptiste would not thank you",
+    "Frank Sallow would thank you", "Peter Ash was here, for a little while",
+    "Robin Ash was here, for a little while",
+  ]
+  expect tab.texts(css(".now"))[0] == "Now They brought me his cap. I still put out two cups."
+
+  expect tab.is_visible(role(:img, "The mill, at work"))
+  tab.click("Show it as it was")
+  expect tab.is_visible(role(:img, "The mill, burnt out"))
+}
+
+test "a clerk who refuses everyone leaves the town as it was" {
+  tab = open_tab("/")
+  found = entries(tab)
+  refuse(tab, days: 6)
+  expect tab.is_visible("The town as you found it") and tab.is_visible("Only that they asked.")
+  expect entries(tab) == found
+}
+
+test "beginning again asks first, and then forgets everything" {
+  tab = open_tab("/")
+  found = entries(tab)
+  correct(tab, "father’s blessing", "marries Tomasz")
+  set_and_go_home(tab)
+  for _ in 0..5 {
+    tab.click(css(".counter > footer > button:first-child"))
+    tab.click("Lock up for the night")
+  }
+
+  tab.click("Begin again")
+  tab.click("Cancel")
+  expect tab.texts(css(".remembered h3"))[3..6]
+    == ["Colin Crake was never born", "Tomasz Wolny is alive", "Halina Wolny owes you a whole life"]
+  tab.click("Begin again")
+  tab.click("Forget it all")
+  expect entries(tab) == found and tab.has_text(css(".today"), "Monday, day 1 of 6")
+}
