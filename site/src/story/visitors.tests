@@ -29,6 +29,11 @@ test "a wish can be granted in another way, or can cost the visitor their life" 
   expect outcome_of(walter, :petition_arrives) == :gone
 }
 
+test "Edith comes home from London, so she's there to forget that she asked" {
+  expect outcome_of(edith, :train_caught) == :content and outcome_of(edith, :train_held) == :content
+  expect life_of(:walter).whereabouts(corrected(:train_held).ink) == :in_town
+}
+
 test "in every town, a visitor is alive, and asks for something that would help or is barred by a dry entry" {
   set_time_limit(120s)
   var speeches = Set<Text>()

@@ -15,8 +15,13 @@ pub const edith = Life {
     memory(:edith_steps_in, 8, "I played the Regal in my apron, and they stood on the seats."),
     memory(:edith_famous, 9, "Three thousand people, and not one of them coughed."),
     memory(:june_keeps_house, -3, "June said she didn’t mind staying home. I chose to believe it."),
-    memory(:edith_retires_alone, -4, "I came home, and there was nobody to tell I was back."),
-    memory(:finches_retire, 2, "We came home. I play for Walter, and he sleeps."),
+    memory(
+      :edith_retires_alone,
+      -4,
+      "I came home, and there was nobody to tell I was back.",
+      then: :in_town,
+    ),
+    memory(:finches_retire, 2, "We came home. I play for Walter, and he sleeps.", then: :in_town),
     memory(
       :finches_in_vienna,
       4,
@@ -57,7 +62,7 @@ pub const walter = Life {
     memory(:petition_arrives, 3, "I licked that stamp twice."),
     memory(:station_closes, -6, "They shut the station. I still wake in time for the 8.14."),
     memory(:station_saved, 7, "We kept the trains. Seven more years, and every one on time."),
-    memory(:finches_retire, 2, "We came home in the end. By bus, mind."),
+    memory(:finches_retire, 2, "We came home in the end. By bus, mind.", then: :in_town),
     memory(:finches_in_vienna, 3, "I took Edith to Vienna. Very fair trams."),
     memory(
       :walter_dies,

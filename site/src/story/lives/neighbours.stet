@@ -23,7 +23,7 @@ pub const frank = Life {
     memory(:frank_weds_nora, 8, "Nora took me in when nobody would. I married her."),
   ],
   asks_to_keep: "I could look folk in the eye, in this one. Leave it.",
-  asks_to_wipe: "I thought that anything would be better. I was wrong, as usual.",
+  asks_to_wipe: "I know I’ve no right to ask anything of this town. I’m asking.",
 }
 
 pub const agnes = Life {
