@@ -5,6 +5,7 @@
 @import "./styles/counter.css";
 @import "./styles/hearing.css";
 @import "./styles/ending.css";
+@import "./styles/letter.css";
 
 @palette { color: #2b4a7c; gray: warm }
 

@@ -1,6 +1,7 @@
 import widgets/dialog
 import widgets/tooltips
 import ./counter/counter { Counter }
+import ./counter/letter { Letter }
 import ./desk
 import ./ending/remembered { Remembered }
 import ./ledger/ledger { Ledger }
@@ -21,6 +22,7 @@ view Page() {
     <header class="masthead">
       <h1>"Before the Correction Dries"</h1>
       <p class="today">"Withy Cross Records Office · {@today}"</p>
+      <button class="link" on.click={desk.reread_letter(true)}>"How it works"</button>
     </header>
     <main>
       <OfficeWindow/>
@@ -28,6 +30,12 @@ view Page() {
       <Ledger/>
       if desk.phase == :over { <Remembered/> }
     </main>
+    if desk.is_rereading_letter {
+      <dialog.Dialog aria-label="How it works" on.close={desk.reread_letter(false)}>
+        <Letter/>
+        <button class="primary" on.click={desk.reread_letter(false)}>"Back to work"</button>
+      </dialog.Dialog>
+    }
     <dialog.ConfirmDialog/>
     <tooltips.Tooltips/>
   </div>

@@ -1,4 +1,5 @@
-import test_tabs { css, open_tab }
+import test_tabs { css, open_tab, wait }
+import ./steps { open_office, speaker }
 
 with test_tabs
 
@@ -8,4 +9,24 @@ test "the street's signs follow from the register" {
     "CLOSED", "SURGERY", "THE FERRYMAN", "CRAKE, BUILDER", "CRAKE MOTORS", "55p", "BINGO",
     "EYES DOWN AT 7", "KEEP OUT",
   ]
+}
+
+test "a new clerk is met by the letter, but one who has begun isn't" {
+  tab = open_tab("/")
+  expect tab.is_visible("To the new clerk")
+  tab.click("Open the counter")
+  tab.click("Paint it in")
+  tab.click("Wipe it off")
+  tab.reload()
+  expect not tab.is_visible("To the new clerk") and speaker(tab) == "Edith Marsh"
+}
+
+test "the fluid waits while the letter is read again" {
+  tab = open_office()
+  tab.click("Paint it in")
+  tab.click("How it works")
+  wait(20.5s)
+  tab.click("Back to work")
+  wait(3s)
+  expect tab.is_visible("Dries in 1:57")
 }

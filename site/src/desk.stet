@@ -34,6 +34,7 @@ live first_concerned = @register.wet.map(wet => cast.concerned(wet.patch.event))
 pub live turn = @saved.value.moves.size
 
 pub var is_kept_wet = false
+pub var is_rereading_letter = false
 var seconds_dried = 0
 pub live drying_seconds = least_drying_seconds + seconds_per_plea * @pleas.size
 pub live seconds_left = @drying_seconds - @seconds_dried
@@ -46,14 +47,17 @@ task dry_slowly {
   while @seconds_left > 0 {
     await sleep(1s)
 
-    // Nothing should become permanent while the player is looking at another tab.
-    if Window.is_visible() and not @is_kept_wet { @seconds_dried += 1 }
+    // Nothing should become permanent while the player is looking elsewhere.
+    is_watching = Window.is_visible() and not @is_rereading_letter
+    if is_watching and not @is_kept_wet { @seconds_dried += 1 }
   }
 
   play(:let_dry)
 }
 
 pub fn keep_wet(is_kept: Bool) { @is_kept_wet = is_kept }
+
+pub fn reread_letter(is_reading: Bool) { @is_rereading_letter = is_reading }
 
 pub fn play(move: Move) { @saved.change(it => it.moves.push(move)) }
 

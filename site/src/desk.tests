@@ -1,10 +1,10 @@
-import test_tabs { css, open_tab, role, wait }
-import ./steps { correct, entries, open_entry, years }
+import test_tabs { css, role, wait }
+import ./steps { correct, entries, open_entry, open_office, years }
 
 with test_tabs
 
 test "painting shows the entries that change, and wiping restores every one" {
-  tab = open_tab("/")
+  tab = open_office()
   found = entries(tab)
   correct(tab, "want of a stamp", "reaches the Minister")
   expect years(tab) == ["1965", "1966", "1970", "1973", "1973"]
@@ -15,7 +15,7 @@ test "painting shows the entries that change, and wiping restores every one" {
 }
 
 test "left alone, a correction that changes four lives dries in ninety seconds, for good" {
-  tab = open_tab("/")
+  tab = open_office()
   correct(tab, "want of a stamp", "reaches the Minister")
   expect tab.is_visible("Dries in 1:30")
   wait(89.5s)
@@ -30,7 +30,7 @@ test "left alone, a correction that changes four lives dries in ninety seconds, 
 }
 
 test "the fluid doesn't dry while it's kept wet, or while the tab is hidden" {
-  tab = open_tab("/")
+  tab = open_office()
   correct(tab, "want of a stamp", "reaches the Minister")
   tab.click("Keep it wet")
   wait(2m)
@@ -42,7 +42,7 @@ test "the fluid doesn't dry while it's kept wet, or while the tab is hidden" {
 }
 
 test "a second try gets the whole of its own drying time" {
-  tab = open_tab("/")
+  tab = open_office()
   correct(tab, "want of a stamp", "reaches the Minister")
   wait(85s)
   tab.click("Wipe it off")
@@ -53,7 +53,7 @@ test "a second try gets the whole of its own drying time" {
 }
 
 test "nothing else can be painted while one correction is wet" {
-  tab = open_tab("/")
+  tab = open_office()
   correct(tab, "want of a stamp", "reaches the Minister")
   tab.click("All entries")
   open_entry(tab, "darts final")
@@ -62,7 +62,7 @@ test "nothing else can be painted while one correction is wet" {
 
 test "two tabs share one register, and a reload leaves it wet" {
   set_time_limit(120s)
-  (tab, other) = (open_tab("/"), open_tab("/"))
+  (tab, other) = (open_office(), open_office())
   correct(tab, "want of a stamp", "reaches the Minister")
   tab.reload()
   expect tab.is_visible("Wipe it off") and entries(other) == entries(tab)
@@ -71,7 +71,7 @@ test "two tabs share one register, and a reload leaves it wet" {
 }
 
 test "a saved game that can't be read is a new game" {
-  tab = open_tab("/")
+  tab = open_office()
   found = entries(tab)
   tab.store(:local, "withy-cross", `{"moves": ["burn_it"]}`)
   tab.reload()

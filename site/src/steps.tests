@@ -1,5 +1,11 @@
 // What the page tests do and read again and again.
-import test_tabs { BrowserTab, css }
+import test_tabs { BrowserTab, css, open_tab }
+
+pub fn open_office() -> BrowserTab {
+  tab = open_tab("/")
+  tab.click("Open the counter")
+  tab
+}
 
 pub fn open_entry(tab: BrowserTab, words: Str) { tab.click(css(".entry > button", showing: words)) }
 

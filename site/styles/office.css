@@ -22,6 +22,7 @@ html, body { background: var(--wall); }
 
 .masthead { display: flex; flex-wrap: wrap; align-items: center; gap: 4px 24px; padding: 8px 0; }
 .masthead h1 { margin: 0 auto 0 0; font-size: 1.4rem; font-weight: 400; letter-spacing: 0; }
+.masthead button { color: var(--paper); font-size: 0.95rem; text-decoration: underline; }
 .masthead .today { margin: 0; color: var(--brass); font-size: 0.95rem; }
 
 .window { position: relative; overflow: hidden; border: 6px solid var(--wood); border-radius: 6px; background: var(--wood); }

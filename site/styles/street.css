@@ -1,6 +1,6 @@
 .glass { overflow-x: auto; scrollbar-color: var(--brass) var(--wood); }
 
-.sill { --primary: var(--brass); display: flex; flex-wrap: wrap; justify-content: space-between; gap: 0 12px; font-size: 0.88rem; }
+.sill { --primary: var(--brass); --primary-text: var(--brass); display: flex; flex-wrap: wrap; justify-content: space-between; gap: 0 12px; font-size: 0.88rem; }
 .sill label { display: flex; align-items: center; gap: 8px; min-height: 30px; color: var(--paper); font-size: inherit; font-weight: 400; white-space: nowrap; }
 .sill input { margin-block: 0; }
 .years b { font-variant-numeric: tabular-nums; }

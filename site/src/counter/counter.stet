@@ -2,10 +2,17 @@ import ../desk
 import ../ending/diary { Diary }
 import ./blotter { Blotter }
 import ./hearing { Hearing }
+import ./letter { Letter }
 import ./visitor { Evening, QuietMorning, Request }
 
 pub view Counter() {
+  var has_read_letter = false
   var drawn_turn = desk.turn
+
+  fn open_up() {
+    @has_read_letter = true
+    Window.focus("counter")
+  }
 
   // A move removes the button that made it, so the focus comes here, where its result is.
   task take_focus {
@@ -17,6 +24,10 @@ pub view Counter() {
 
   <section id="counter" class="counter" aria-label="The counter" tabindex="-1">
     match desk.phase {
+      :open if desk.turn == 0 and not @has_read_letter => {
+        <div class="floor"><Letter/></div>
+        <footer><button class="fluid" on.click={open_up()}>"Open the counter"</button></footer>
+      }
       :open => {
         if desk.visit is some(visit) { <Request visit={visit}/> } else { <QuietMorning/> }
       }

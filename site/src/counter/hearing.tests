@@ -1,10 +1,10 @@
-import test_tabs { css, open_tab }
-import ../steps { correct, speaker }
+import test_tabs { css }
+import ../steps { correct, open_office, speaker }
 
 with test_tabs
 
 test "those whose lives change come to plead, and each one's side shows once they're heard" {
-  tab = open_tab("/")
+  tab = open_office()
   tab.click("Paint it in")
   expect tab.texts(css(".queue .name")) == ["Edith", "Walter", "June", "Clement", "Ruth", "Josie"]
   expect tab.texts(css(".queue .fading .name")) == ["June", "Josie"]
@@ -15,7 +15,7 @@ test "those whose lives change come to plead, and each one's side shows once the
 }
 
 test "a plea has each memory under the life that it belongs to" {
-  tab = open_tab("/")
+  tab = open_office()
   tab.click("Paint it in")
   tab.click(css(".queue [role=tab]", showing: "Josie"))
   expect tab.texts(css(".in-old_ink p")) == ["I’ve a bad chest, so I hold the coats at netball."]
@@ -25,7 +25,7 @@ test "a plea has each memory under the life that it belongs to" {
 }
 
 test "another correction brings its own queue, and nobody stays once it's dry" {
-  tab = open_tab("/")
+  tab = open_office()
   tab.click("Paint it in")
   tab.click(css(".queue [role=tab]", showing: "Josie"))
   tab.click("Wipe it off")

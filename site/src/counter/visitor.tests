@@ -1,10 +1,10 @@
-import test_tabs { css, open_tab, role }
-import ../steps { correct, entries, grant, refuse, set_and_go_home, speaker }
+import test_tabs { css, role }
+import ../steps { correct, entries, grant, open_office, refuse, set_and_go_home, speaker }
 
 with test_tabs
 
 test "a visitor who's helped in another way forgets having asked" {
-  tab = open_tab("/")
+  tab = open_office()
   expect speaker(tab) == "Edith Marsh"
   correct(tab, "has the tea to get", "steps in")
   tab.click("Let it set")
@@ -14,14 +14,14 @@ test "a visitor who's helped in another way forgets having asked" {
 }
 
 test "a visitor who's refused still wants the same, and the register can't be painted that night" {
-  tab = open_tab("/")
+  tab = open_office()
   expect tab.count(css(".brush")) == 3
   tab.click("Say it can’t be done")
   expect tab.is_visible("still wants to play to a full hall") and tab.count(css(".brush")) == 0
 }
 
 test "someone who has lost their reason to come doesn't come" {
-  tab = open_tab("/")
+  tab = open_office()
   correct(tab, "By one vote", "river wall")
   set_and_go_home(tab)
   expect speaker(tab) == ""
@@ -31,7 +31,7 @@ test "someone who has lost their reason to come doesn't come" {
 }
 
 test "Walter can't have Monday's correction taken back" {
-  tab = open_tab("/")
+  tab = open_office()
   grant(tab)
   refuse(tab, days: 4)
   before = entries(tab)
@@ -40,7 +40,7 @@ test "Walter can't have Monday's correction taken back" {
 }
 
 test "the river wall won't take once a house has gone to the man whom the flood brought" {
-  tab = open_tab("/")
+  tab = open_office()
   refuse(tab)
   grant(tab)
   refuse(tab)
@@ -52,7 +52,7 @@ test "the river wall won't take once a house has gone to the man whom the flood 
 }
 
 test "a double click makes one move" {
-  tab = open_tab("/")
+  tab = open_office()
   tab.double_click("Paint it in")
   expect tab.is_visible("Wipe it off")
   tab.double_click("Wipe it off")

@@ -1,10 +1,10 @@
-import test_tabs { css, open_tab, role }
-import ../steps { correct, entries, grant, refuse, set_and_go_home, speaker }
+import test_tabs { css, role }
+import ../steps { correct, entries, grant, open_office, refuse, set_and_go_home, speaker }
 
 with test_tabs
 
 test "the ending tells what the week changed, and who was only glimpsed" {
-  tab = open_tab("/")
+  tab = open_office()
   refuse(tab, days: 3)
   tab.click("Paint it in")
   tab.click("Wipe it off")
@@ -33,7 +33,7 @@ test "the ending tells what the week changed, and who was only glimpsed" {
 }
 
 test "a clerk who refuses everyone leaves the town as it was" {
-  tab = open_tab("/")
+  tab = open_office()
   found = entries(tab)
   refuse(tab, days: 6)
   expect tab.is_visible("The town as you found it") and tab.is_visible("Only that they asked.")
@@ -41,7 +41,7 @@ test "a clerk who refuses everyone leaves the town as it was" {
 }
 
 test "beginning again asks first, and then forgets everything" {
-  tab = open_tab("/")
+  tab = open_office()
   found = entries(tab)
   correct(tab, "father’s blessing", "marries Tomasz")
   set_and_go_home(tab)

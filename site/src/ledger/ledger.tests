@@ -1,10 +1,10 @@
-import test_tabs { css, open_tab }
-import ../steps { open_entry, years }
+import test_tabs { css }
+import ../steps { open_entry, open_office, years }
 
 with test_tabs
 
 test "the register can be narrowed to one person, and to what can be corrected" {
-  tab = open_tab("/")
+  tab = open_office()
   tab.type("Whose record", "Colin Crake")
   expect years(tab) == ["1948", "1964", "1971"]
   tab.click("Correctable")
@@ -14,7 +14,7 @@ test "the register can be narrowed to one person, and to what can be corrected" 
 }
 
 test "an entry's causes can be followed back, even through a blank line" {
-  tab = open_tab("/")
+  tab = open_office()
   tab.type("Whose record", "Nora Ash")
   open_entry(tab, "below the weir")
   expect tab.texts(css(".names")) == ["On the record of Nora Ash, Peter Ash."]

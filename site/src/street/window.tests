@@ -1,12 +1,12 @@
-import test_tabs { BrowserTab, css, open_tab, role }
-import ../steps { correct }
+import test_tabs { BrowserTab, css, role }
+import ../steps { correct, open_office }
 
 with test_tabs
 
 fn shows(tab: BrowserTab, label: Str) -> Bool { tab.is_visible(role(:img, label)) }
 
 test "a correction redraws just the buildings and people that it changes" {
-  tab = open_tab("/")
+  tab = open_office()
   correct(tab, "is billeted", "at the Ferryman")
   expect shows(tab, "The Ferryman, with boats for hire") and tab.count(css(".bobbing")) == 3
   expect shows(tab, "Robin Ash") and not shows(tab, "A lifebelt and flowers, for Peter")
@@ -18,7 +18,7 @@ test "a correction redraws just the buildings and people that it changes" {
 }
 
 test "the street is untouched in the years before a correction" {
-  tab = open_tab("/")
+  tab = open_office()
   correct(tab, "By one vote", "swimming baths")
   tab.type("Year", "1950")
   expect shows(tab, "Allotments") and tab.count(css(".whiteout")) == 0
@@ -29,7 +29,7 @@ test "the street is untouched in the years before a correction" {
 }
 
 test "a move brings the window back to the town as it is now" {
-  tab = open_tab("/")
+  tab = open_office()
   tab.click("Paint it in")
   tab.click("Show it as it was")
   tab.type("Year", "1940")
