@@ -15,7 +15,7 @@
   --typewriter: "American Typewriter", "Courier New", "Liberation Mono", monospace;
   --font-sans: var(--serif);
   --font-heading: var(--serif);
-  --font-size: 17px;
+  --font-size: 1.0625rem;
   --radius: 4px;
 
   --wall: #1f2f2b;
@@ -27,4 +27,8 @@
   --red-ink: #9c3327;
   --blue-ink: #21407a;
   --fluid: #fffffe;
+}
+
+@media (min-width: 1700px) and (min-height: 900px) {
+  :root { font-size: 122%; }
 }

@@ -21,7 +21,7 @@ view Page() {
   <div class="office light">
     <header class="masthead">
       <h1>"Before the Correction Dries"</h1>
-      <p class="today">"Withy Cross Records Office · {@today}"</p>
+      <p class="today"><span class="wide-only">"Withy Cross Records Office · "</span>{@today}</p>
       <button class="link" on.click={desk.reread_letter(true)}>"How it works"</button>
     </header>
     <main>

@@ -1,12 +1,12 @@
-import test_tabs { css, open_tab, wait }
-import ./steps { open_office, speaker }
+import test_tabs { css, open_tab, role, wait }
+import ./steps { correct, open_office, speaker }
 
 with test_tabs
 
 test "the street's signs follow from the register" {
   tab = open_tab("/")
   expect tab.texts(css(".street text")) == [
-    "CLOSED", "SURGERY", "THE FERRYMAN", "CRAKE, BUILDER", "CRAKE MOTORS", "55p", "BINGO",
+    "CLOSED", "SURGERY", "THE FERRYMAN", "CRAKE, BUILDER", "CRAKE MOTORS", "OIL", "BINGO",
     "EYES DOWN AT 7", "KEEP OUT",
   ]
 }
@@ -29,4 +29,13 @@ test "the fluid waits while the letter is read again" {
   tab.click("Back to work")
   wait(3s)
   expect tab.is_visible("Dries in 1:57")
+}
+
+test "on a phone, nothing overflows, and the window turns toward what has changed" {
+  tab = open_office()
+  tab.resize(360, 740)
+  expect not tab.overflows_horizontally(css("html"))
+  correct(tab, "sells Pear Tree House", "Clement Baptiste")
+  expect not tab.overflows_horizontally(css("html"))
+  expect 0.0 < tab.bounding_box(role(:img, "Colin’s cross")).x < 300.0
 }

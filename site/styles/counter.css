@@ -24,6 +24,7 @@
 .counter > footer button { min-height: 42px; border: 0; background: #dcc9a0; color: var(--ink); font-size: 1rem; }
 .counter > footer :is(.fluid, .brush) { background: var(--fluid); color: var(--blue-ink); }
 .counter > footer button:hover { box-shadow: 0 0 0 2px var(--brass); }
+.counter > footer .refusal { order: -1; }
 
 .wetness {
   position: absolute;
@@ -61,9 +62,9 @@
   stroke-linejoin: round;
 }
 
-.fading .portrait { opacity: 0.6; filter: grayscale(0.85) brightness(1.25); }
+.fading .portrait { opacity: 0.72; filter: grayscale(0.9) contrast(0.8) brightness(1.25); }
 
-.speaker { display: grid; grid-template-columns: var(--portrait, 150px) minmax(0, 1fr); align-items: start; gap: 18px; }
+.speaker { display: grid; grid-template-columns: var(--portrait, 9.4rem) minmax(0, 1fr); align-items: start; gap: 18px; }
 .speaker figure { margin: 0; text-align: center; }
 .speaker figcaption { margin: 0; color: inherit; }
 .speaker figcaption p { margin: 4px 0 0; font-size: 0.88rem; font-style: italic; line-height: 1.2; }
@@ -93,6 +94,13 @@
 @keyframes blink {
   0%, 95%, 100% { transform: none; }
   97% { transform: scaleY(0.1); }
+}
+
+/* The book is below the counter here, and the clock has to stay in view while it's read. */
+@media (max-width: 899px) {
+  .counter > .blotter { position: fixed; inset: auto 0 0; z-index: 1; border-radius: 0; }
+  .office:has(.blotter) { padding-bottom: 7rem; }
+  html:has(.blotter) { scroll-padding-bottom: 7rem; }
 }
 
 @media (max-width: 600px) {

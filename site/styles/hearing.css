@@ -1,6 +1,6 @@
 .hearing { display: flex; flex: 1; flex-direction: column; min-height: 0; }
 .hearing .floor { margin: 0; padding-block: 8px; }
-.hearing .speaker { --portrait: 128px; }
+.hearing .speaker { --portrait: 8rem; }
 
 .queue { flex: none; gap: 2px; overflow-x: auto; margin: 0; padding: 4px 10px 0; border: 0; border-radius: 6px 6px 0 0; background: #0003; box-shadow: none; }
 .queue [role="tab"] { flex: none; height: auto; margin: 0; padding: 0 6px 2px; border: 0; border-radius: 6px 6px 0 0; color: var(--paper); }
@@ -9,8 +9,8 @@
 .queue [role="tab"]::after { content: none; }
 
 .waiting { position: relative; display: grid; justify-items: center; min-width: 44px; font-size: 0.78rem; line-height: 1.3; }
-.waiting .portrait { width: 40px; stroke-width: 2.5; }
-.waiting .side { position: absolute; bottom: 17px; padding: 0 5px; border-radius: 6px; font-size: 0.68rem; font-weight: 700; line-height: 1.15; }
+.waiting .portrait { width: 2.6rem; stroke-width: 2.5; }
+.waiting .side { position: absolute; bottom: 1rem; padding: 0 5px; border-radius: 6px; font-size: 0.68rem; font-weight: 700; line-height: 1.15; }
 .wants-wet_fluid { background: var(--fluid); color: var(--blue-ink); }
 .wants-old_ink { background: var(--red-ink); color: #fff; }
 
@@ -23,4 +23,4 @@
 
 .last-word { display: flex; align-items: center; justify-content: space-between; gap: 10px; min-height: 2.4rem; padding-left: 6px; }
 .last-word .said { font-size: 1rem; font-weight: 700; line-height: 1.2; }
-.last-word button { flex: none; }
+.last-word button { flex: none; background: #35504a; color: var(--paper); }

@@ -71,6 +71,7 @@
 }
 
 .mark-rewritten .words { color: var(--blue-ink); }
+.entry .words.blank { color: var(--faded-ink); font-style: italic; }
 .entry del { display: block; margin-bottom: 2px; color: var(--faded-ink); font-size: 0.85rem; text-decoration-color: #9c332799; }
 
 @media (prefers-reduced-motion: no-preference) {
@@ -109,3 +110,7 @@
 .details .brush:hover { border-style: solid; background: var(--fluid); }
 
 .refusal { width: 100%; margin: 0; padding: 6px 10px; border-radius: 4px; background: #f8d9cd; color: #7c241a; }
+
+@media (max-width: 600px), (900px <= width < 1200px) {
+  .ledger [role="tablist"] { order: 1; width: 100%; }
+}

@@ -3,7 +3,7 @@ html, body { background: var(--wall); }
 .office {
   display: flex;
   flex-direction: column;
-  max-width: 1560px;
+  max-width: 97rem;
   min-height: 100dvh;
   margin: auto;
   padding: 0 16px 16px;
@@ -37,4 +37,6 @@ html, body { background: var(--wall); }
 
 @media (max-width: 600px) {
   .office { padding: 0 8px 8px; }
+  .masthead { justify-content: space-between; }
+  .masthead h1 { width: 100%; }
 }

@@ -1,10 +1,13 @@
 .glass { overflow-x: auto; scrollbar-color: var(--brass) var(--wood); }
 
-.sill { --primary: var(--brass); --primary-text: var(--brass); display: flex; flex-wrap: wrap; justify-content: space-between; gap: 0 12px; font-size: 0.88rem; }
+.sill { display: flex; flex-wrap: wrap; justify-content: space-between; gap: 0 12px; font-size: 0.88rem; }
 .sill label { display: flex; align-items: center; gap: 8px; min-height: 30px; color: var(--paper); font-size: inherit; font-weight: 400; white-space: nowrap; }
 .sill input { margin-block: 0; }
 .years b { font-variant-numeric: tabular-nums; }
-.years input { width: 140px; }
+.years input { width: 140px; appearance: none; background: linear-gradient(#dcbb7299 0 0) center / 100% 3px no-repeat; }
+.years input::-webkit-slider-runnable-track { height: 16px; background: none; }
+.years input::-webkit-slider-thumb { appearance: none; width: 16px; height: 16px; margin: 0; border: 0; border-radius: 50%; background: var(--brass); }
+.years input::-moz-range-thumb { border: 0; background: var(--brass); }
 
 @media (min-width: 1100px) {
   .sill { position: absolute; inset: 6px 6px auto; }
@@ -16,7 +19,7 @@
   width: 100%;
   min-width: 960px;
   height: max(216px, clamp(19vw, 36dvh, 22vw));
-  max-height: 340px;
+  max-height: 21.2rem;
   fill: none;
   stroke: #3a2f2a;
   stroke-width: 1.5;

@@ -15,7 +15,7 @@ pub view Letter() {
         <b>"Wipe it off"</b>
         " as often as you like, and no harm is done. "
         <b>"Let it set,"</b>
-        " and it’s for ever, and only you will know."
+        " or dither too long, and it’s for ever. Only you will know."
       </p>
       <p>
         "There is enough for one a day, until Saturday. It needn’t be the one that they ask for."

@@ -27,7 +27,7 @@ pub view Entry(row: Row) {
         if row.underneath != row.entry and row.underneath is not none {
           <del>{text_of(row.underneath)}</del>
         }
-        <span class="words">{text_of(row.entry)}</span>
+        <span class="words" class.blank={row.entry is none}>{text_of(row.entry)}</span>
       </span>
       if row.mark == :correctable {
         <span class="tag"><Icon name={icons.brush}/>"correct"</span>

@@ -50,7 +50,7 @@ pub view Garage() {
   <path d="M12 0 v-76 h5 v76 z M118 0 v-76 h5 v76 z M176 -66 v-50 h4 v50 z" fill="#f1ece0"/>
   <Sign x={0} y={-92} width={140} words="CRAKE MOTORS" color="#c9483c"/>
   <circle cx="178" cy="-134" r="21" fill="#f0c23b"/>
-  <text x="178" y="-130" fill="#3a2f2a">"55p"</text>
+  <text x="178" y="-130" fill="#3a2f2a">"OIL"</text>
   for x in [36, 80] {
     <rect x={x} y="-40" width="18" height="40" rx="3" fill="#c9483c"/>
     <rect x={x + 3} y="-35" width="12" height="10" fill="#fffaf0" stroke-width="1"/>

@@ -7,6 +7,7 @@ import ./riverside
 import ./townsfolk { Walker }
 import ./west_end
 
+const street_width = 1600
 const ground = 270
 
 // Where a plot begins, and how wide and how high the fluid has to be brushed to cover it.
@@ -24,11 +25,14 @@ table extent(plot: Plot) -> (Int, Int, Int) {
   :bank    => (530, 60, -22)
 }
 
+// How far along the street a plot begins, from 0 to 1.
+pub fn distance_to(plot: Plot) -> F64 { F64(extent(plot).0) / F64(street_width) }
+
 // Whatever doesn't look as it did `earlier` is drawn on a patch of fluid.
 pub view Street(looks: List<Look>, earlier: List<Look>, people: List<Person>, year: Int) {
   <svg
     class="street"
-    viewBox="0 0 1600 360"
+    viewBox="0 0 {street_width} 360"
     preserveAspectRatio="xMidYMax slice"
     role="group"
     aria-label="Bridge Street"

@@ -1,4 +1,5 @@
 // The office window, from which the clerk can see the street in any year, and in either version.
+import page
 import ../desk
 import ../rules/history { History }
 import ../story/cast
@@ -20,10 +21,20 @@ pub view OfficeWindow() {
     restart on desk.turn
 
     (@year, @shows_old) = (town.this_year, false)
+    look_toward_the_change()
+  }
+
+  // A phone shows only part of the street at once.
+  fn look_toward_the_change() {
+    old_looks = scenery.street(@earlier)
+    changed = scenery.street(@shown).filter(look => not old_looks.has(look))
+    distance = changed.map(look => street.distance_to(look.plot)).min() else return
+    drawing = page.rect(".street") else return
+    Window.scroll("glass", (distance * drawing.width - 30.0).to_int_clamped(0, 100_000), 0)
   }
 
   <section class="window" aria-label="The window">
-    <div class="glass">
+    <div id="glass" class="glass">
       <Street
         looks={scenery.street(@shown)}
         earlier={scenery.street(@earlier)}

@@ -7,13 +7,18 @@ pub const edith = Life {
     memory(:train_caught, 2, "I lost a shoe on the platform, and played without it."),
     memory(:train_held, 2, "A boy I didn’t know stood in front of a train for me."),
     memory(:edith_teaches, -1, "Other people’s children, playing Für Elise, for ever."),
-    memory(:edith_scholar, 5, "They heard four bars, and put down their pencils.", then: :away),
+    memory(
+      :edith_scholar,
+      5,
+      "The examiners heard four bars, and put down their pencils.",
+      then: :away,
+    ),
     memory(:finches_wed, 6, "I married Walter. He warmed the cup first, every morning."),
     memory(:finches_wed_in_london, 6, "I sent for the porter, and he came."),
     memory(:june_born, 6, "I had a daughter. June. She slept in the music drawer."),
     memory(:edith_declines, -4, "I was asked, once. I said I had the tea to get."),
     memory(:edith_steps_in, 8, "I played the Regal in my apron, and they stood on the seats."),
-    memory(:edith_famous, 9, "Three thousand people, and not one of them coughed."),
+    memory(:edith_famous, 9, "I played to three thousand people, and not one of them coughed."),
     memory(:june_keeps_house, -3, "June said she didn’t mind staying home. I chose to believe it."),
     memory(
       :edith_retires_alone,
