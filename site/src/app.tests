@@ -39,3 +39,8 @@ test "on a phone, nothing overflows, and the window turns toward what has change
   expect not tab.overflows_horizontally(css("html"))
   expect 0.0 < tab.bounding_box(role(:img, "Colin’s cross")).x < 300.0
 }
+
+test "a clerk who presses things at random breaks nothing" {
+  set_time_limit(120s)
+  open_office().run_random_steps(120)
+}

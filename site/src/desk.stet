@@ -33,7 +33,10 @@ live first_concerned = @register.wet.map(wet => cast.concerned(wet.patch.event))
 // This changes with each move, whichever tab it's made in.
 pub live turn = @saved.value.moves.size
 
-pub var is_kept_wet = false
+// This is saved, so that a reload or another tab can't dry what the player is keeping wet.
+live kept_wet = storage.slot("withy-cross-kept-wet", false)
+pub live is_kept_wet = @kept_wet.value
+
 pub var is_rereading_letter = false
 var seconds_dried = 0
 pub live drying_seconds = least_drying_seconds + seconds_per_plea * @pleas.size
@@ -55,7 +58,7 @@ task dry_slowly {
   play(:let_dry)
 }
 
-pub fn keep_wet(is_kept: Bool) { @is_kept_wet = is_kept }
+pub fn keep_wet(is_kept: Bool) { @kept_wet.set(is_kept) }
 
 pub fn reread_letter(is_reading: Bool) { @is_rereading_letter = is_reading }
 

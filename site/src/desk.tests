@@ -77,3 +77,19 @@ test "a saved game that can't be read is a new game" {
   tab.reload()
   expect entries(tab) == found
 }
+
+test "what's kept wet in one tab is kept wet in the other, and after a reload" {
+  (tab, other) = (open_office(), open_office())
+  tab.click("Paint it in")
+  tab.click("Keep it wet")
+  tab.reload()
+  expect tab.is_checked("Keep it wet") and other.is_checked("Keep it wet")
+}
+
+test "the game can be played in a browser that won't save it" {
+  tab = open_office()
+  tab.set_storage_full(true)
+  tab.click("Paint it in")
+  tab.press_in("Let it set", "enter")
+  expect tab.is_visible("has forgotten asking")
+}
