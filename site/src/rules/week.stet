@@ -53,6 +53,7 @@ pub fn Week.play(edit self, move: Move) {
 
   // Only drying changes what's under the fluid.
   claim move == :let_dry or @register.ink == old @register.ink
+  claim if move == :wipe and old @phase() == :wet { @register.entries() == old @register.ink }
 
   match (@phase(), move) {
     (:open, :paint(event)) => @register.paint(@register.patch_for(event))
