@@ -1,23 +1,11 @@
-import ../rules/history { History }
 import ../rules/register { Patch, Register }
 import ./town
 
-// One register for each history that comes of correcting any entries, from the latest to the
-// earliest or from the earliest to the latest.
+// One register for each history that the book allows. A line depends only on earlier ones, so
+// trying each wording of each line in order of date finds them all.
 pub fn every_town() -> List<Register> {
-  var towns = Map<History, Register>()
-  for found in corrected_in_turn(is_backward: false) + corrected_in_turn(is_backward: true) {
-    towns[found.ink] = found
-  }
-
-  towns.values()
-}
-
-fn corrected_in_turn(is_backward: Bool = false) -> List<Register> {
   var towns: List<Register> = [town.as_found()]
-  size = towns[0].book.size
-  for step in 0..size {
-    at = if is_backward { size - 1 - step } else { step }
+  for at in 0..town.as_found().book.size {
     corrected = towns.flat_map(found => corrections_of(found, at))
     towns.append(corrected)
   }

@@ -38,6 +38,7 @@ test "ten entries could have gone another way" {
 test "every event happens in some town, but for the one that Miss Quill painted out" {
   set_time_limit(120s)
   towns = every_town()
+  expect Set.of(towns.map(found => found.ink)).size == 566
   unseen = Event.all.filter(event => not towns.any(found => found.ink.has(some(event))))
   expect unseen == [Event.quill_as_she_was]
 }
