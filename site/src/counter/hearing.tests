@@ -1,5 +1,5 @@
 import test_tabs { css }
-import ../steps { correct, open_office, speaker }
+import ../steps { correct, grant, open_office, speaker }
 
 with test_tabs
 
@@ -34,4 +34,12 @@ test "another correction brings its own queue, and nobody stays once it's dry" {
   expect speaker(tab) == "Frank Sallow"
   tab.click("Let it set")
   expect tab.count(css(".queue")) == 0
+}
+
+test "those whom only yesterday's correction changed don't come today" {
+  tab = open_office()
+  grant(tab)
+  tab.click("Paint it in")
+  expect tab.texts(css(".queue .name"))
+    == ["Clement", "Agnes", "Dora", "Stanley", "Colin", "Ruth", "Josie"]
 }

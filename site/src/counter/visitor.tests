@@ -61,3 +61,13 @@ test "a double click makes one move" {
   tab.double_click("Lock up for the night")
   expect speaker(tab) == "Clement Baptiste" and tab.is_visible("Paint it in")
 }
+
+test "the form shows the wording that will be painted in" {
+  tab = open_office()
+  refuse(tab, days: 2)
+  expect tab.has_text(css(".today"), "Wednesday, day 3 of 6")
+  asked = tab.texts(css(".slip p"))
+  expect asked == ["Dora Bell marries Tomasz Wolny. Her father does not attend."]
+  tab.click("Paint it in")
+  expect tab.texts(css(".mark-wet_patch .words")) == asked
+}

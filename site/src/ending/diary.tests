@@ -25,6 +25,7 @@ test "the ending tells what the week changed, and who was only glimpsed" {
     "Frank Sallow would thank you", "Peter Ash was here, for a little while",
     "Robin Ash was here, for a little while",
   ]
+  expect tab.texts(css(".once"))[0].starts_with("Once Walter took me to Vienna.")
   expect tab.texts(css(".now"))[0] == "Now They brought me his cap. I still put out two cups."
 
   expect tab.is_visible(role(:img, "The mill, at work"))
@@ -52,6 +53,8 @@ test "beginning again asks first, and then forgets everything" {
 
   tab.click("Begin again")
   tab.click("Cancel")
+  expect tab.texts(css(".diary li p"))[1..3]
+    == ["Nothing was changed. Agnes went home without.", "Nothing was changed. Nobody came."]
   expect tab.texts(css(".remembered h3"))[3..6]
     == ["Colin Crake was never born", "Tomasz Wolny is alive", "Halina Wolny owes you a whole life"]
   tab.click("Begin again")

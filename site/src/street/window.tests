@@ -1,5 +1,5 @@
 import test_tabs { BrowserTab, css, role }
-import ../steps { correct, open_office }
+import ../steps { correct, grant, open_office }
 
 with test_tabs
 
@@ -36,4 +36,12 @@ test "a move brings the window back to the town as it is now" {
   tab.click("Wipe it off")
   tab.click("Paint it in")
   expect tab.is_visible("Bridge Street in 1974") and shows(tab, "No. 2, with a blue plaque")
+}
+
+test "the street as it was this morning has yesterday's correction in it" {
+  tab = open_office()
+  grant(tab)
+  tab.click("Paint it in")
+  tab.click("Show it as it was")
+  expect shows(tab, "No. 2, with a blue plaque") and shows(tab, "The petrol station")
 }
