@@ -37,7 +37,8 @@ test "on a phone, nothing overflows, and the window turns toward what has change
   expect not tab.overflows_horizontally(css("html"))
   correct(tab, "sells Pear Tree House", "Clement Baptiste")
   expect not tab.overflows_horizontally(css("html"))
-  expect 0.0 < tab.bounding_box(role(:img, "Colin’s cross")).x < 300.0
+  cross = tab.bounding_box(role(:img, "Colin’s cross"))
+  expect 0.0 < cross.x < 300.0 and 0.0 < cross.y < 400.0
 }
 
 test "a clerk who presses things at random breaks nothing" {

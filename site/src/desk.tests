@@ -15,6 +15,7 @@ test "painting shows the entries that change, and wiping restores every one" {
 }
 
 test "left alone, a correction that changes four lives dries in ninety seconds, for good" {
+  set_time_limit(120s)
   tab = open_office()
   correct(tab, "want of a stamp", "reaches the Minister")
   expect tab.is_visible("Dries in 1:30")
@@ -30,6 +31,7 @@ test "left alone, a correction that changes four lives dries in ninety seconds, 
 }
 
 test "the fluid doesn't dry while it's kept wet, or while the tab is hidden" {
+  set_time_limit(120s)
   tab = open_office()
   correct(tab, "want of a stamp", "reaches the Minister")
   tab.click("Keep it wet")

@@ -2,7 +2,7 @@
 .hearing .floor { margin: 0; padding-block: 8px; }
 .hearing .speaker { --portrait: 8rem; }
 
-.queue { flex: none; gap: 2px; overflow-x: auto; margin: 0; padding: 4px 10px 0; border: 0; border-radius: 6px 6px 0 0; background: #0003; box-shadow: none; }
+.queue { flex: none; flex-wrap: wrap; gap: 2px; margin: 0; padding: 4px 10px 0; border: 0; border-radius: 6px 6px 0 0; background: #0003; box-shadow: none; }
 .queue [role="tab"] { flex: none; height: auto; margin: 0; padding: 0 6px 2px; border: 0; border-radius: 6px 6px 0 0; color: var(--paper); }
 .queue [role="tab"]:hover { background: #fff1; }
 .queue [role="tab"][aria-selected="true"] { background: #ffffff24; box-shadow: inset 0 -2px var(--brass); }

@@ -18,8 +18,12 @@ pub view Counter() {
   task take_focus {
     restart on desk.turn
 
-    if desk.turn != @drawn_turn { Window.focus("counter") }
+    if desk.turn == @drawn_turn { return }
     @drawn_turn = desk.turn
+    Window.focus("counter")
+
+    // On a phone, the street would otherwise be redrawn out of sight.
+    Window.scroll_into_view("glass")
   }
 
   <section id="counter" class="counter" aria-label="The counter" tabindex="-1">
