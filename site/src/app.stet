@@ -11,6 +11,9 @@ import ./street/window { OfficeWindow }
 // A finished town is never thrown away unless the player agrees.
 claim before desk.begin_again() { dialog.confirm returned true }
 
+// Nothing else touches what's saved, so no handler can go around that question.
+claim never uses Storage except [Storage.get, desk.play, desk.keep_wet, desk.begin_again]
+
 live today = if desk.phase == :over {
   "Sunday"
 } else {

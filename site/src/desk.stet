@@ -1,8 +1,8 @@
 // The state of the game: the moves that have been made, and how far the fluid has dried.
-import json { Json }
 import storage
 import ./rules/lives
 import ./rules/register { Refusal }
+import ./rules/saving { Saved }
 import ./rules/visits
 import ./rules/week { Move }
 import ./story/cast
@@ -14,10 +14,7 @@ import ./story/visitors
 const least_drying_seconds = 30
 const seconds_per_plea = 15
 
-data Saved { moves: List<Move> = [] }
-Saved is Json
-
-live saved = storage.slot("withy-cross", Saved {})
+live saved = storage.slot("withy-cross", Saved())
 
 pub live game = week.replay(town.as_found(), @saved.value.moves)
 pub live register = @game.register
@@ -62,9 +59,9 @@ pub fn keep_wet(is_kept: Bool) { @kept_wet.set(is_kept) }
 
 pub fn reread_letter(is_reading: Bool) { @is_rereading_letter = is_reading }
 
-pub fn play(move: Move) { @saved.change(it => it.moves.push(move)) }
+pub fn play(move: Move) { @saved.change(it => it.add(move)) }
 
-pub fn begin_again() { @saved.set(Saved {}) }
+pub fn begin_again() { @saved.set(Saved()) }
 
 // Returns why the fluid wouldn't take, or none if it did.
 pub fn paint(event: Event) -> Refusal? {

@@ -1,5 +1,5 @@
-import test_tabs { css, role, wait }
-import ./steps { correct, entries, open_entry, open_office, years }
+import test_tabs { BrowserTab, css, role, wait }
+import ./steps { correct, entries, grant, open_entry, open_office, refuse, set_and_go_home, years }
 
 with test_tabs
 
@@ -94,4 +94,45 @@ test "the game can be played in a browser that won't save it" {
   tab.click("Paint it in")
   tab.press_in("Let it set", "enter")
   expect tab.is_visible("has forgotten asking")
+}
+
+fn saved_text(tab: BrowserTab) -> Text? { tab.stored(:local, "withy-cross") }
+
+test "each move is saved after the others, and keeping the fluid wet leaves them alone" {
+  tab = open_office()
+  tab.click("Paint it in")
+  tab.click("Wipe it off")
+  correct(tab, "has the tea to get", "steps in")
+  set_and_go_home(tab)
+  refuse(tab)
+  tab.click("Paint it in")
+  expected = `{"moves":[{"paint":"train_caught"},"wipe",{"paint":"edith_steps_in"},`
+    + `"let_dry","go_home","close_counter","go_home",{"paint":"dora_weds_tomasz"}]}`
+  expect saved_text(tab) == expected
+
+  for _ in 0..2 {
+    tab.click("Keep it wet")
+    tab.reload()
+    expect saved_text(tab) == expected
+  }
+}
+
+test "a correction that won't take isn't saved" {
+  tab = open_office()
+  refuse(tab)
+  grant(tab)
+  refuse(tab)
+  before = saved_text(tab)
+  tab.click("Paint it in")
+  expect tab.has_text(role(:alert), "won’t take") and saved_text(tab) == before
+}
+
+test "two tabs that take turns add to one list of moves" {
+  (tab, other) = (open_office(), open_office())
+  tab.click("Paint it in")
+  other.click("Let it set")
+  tab.click("Lock up for the night")
+  other.click("Say it can’t be done")
+  expect saved_text(tab)
+    == `{"moves":[{"paint":"train_caught"},"let_dry","go_home","close_counter"]}`
 }

@@ -87,6 +87,16 @@ fn Week.go_home(edit self) {
 }
 
 pub fn replay(found: Register, moves: [Move]) -> Week {
+  // Every move is played, once and in order.
+  claim Week.play.calls.size == moves.size
+  claim before Week.play(_, move) { moves.get(Week.play.calls.size) == move }
+
+  // Whatever was dry at the start, or after any move, is still dry at the end.
+  claim every patch in found.dried { result.register.dried.has(patch) }
+  claim every Week.play(so_far, _) returned _ {
+    every patch in so_far.register.dried { result.register.dried.has(patch) }
+  }
+
   var week = Week(found)
   for move in moves {
     // A refused move changes nothing. One is only ever saved by hand, or by two tabs at once.
