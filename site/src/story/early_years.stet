@@ -1,5 +1,7 @@
 // The register from its first page to the night of the flood. Where two wordings of a line can both
 // follow from what came before, the first is what happened, and the clerk may write in the other.
+// Saved games are replayed through these lines, so old_saves.tests stops any edit that would change
+// one.
 import ../rules/history { Line, line, says }
 
 pub const lines: List<Line> = [
