@@ -53,6 +53,27 @@ pub spec fn is_sound(book: [Line], history: [Event?]) -> Bool {
   }
 }
 
+// The entry is the first of the line's wordings whose causes hold, or blank if there's no such.
+pub spec fn is_first_choice(line: Line, entry: Event?, earlier: [Event?]) -> Bool {
+  match entry {
+    none => every wording in line.wordings { not wording.can_follow(earlier) }
+    some(event) => any i in 0..line.wordings.size {
+      line.wordings[i].event == event
+        and line.wordings[i].can_follow(earlier)
+        and every j in 0..i { not line.wordings[j].can_follow(earlier) }
+    }
+  }
+}
+
+// No line is blank while something could have happened on it.
+pub spec fn is_complete(book: [Line], history: [Event?]) -> Bool {
+  history.size == book.size and every i in 0..book.size {
+    if history[i] is none {
+      every wording in book[i].wordings { not wording.can_follow(history[..i]) }
+    }
+  }
+}
+
 // The past is stubborn, so a line keeps its entry for as long as the causes hold. Otherwise it
 // takes the first wording that can follow, or goes blank.
 fn Line.settle(self, entry: Event?, earlier: [Event?]) -> Event? {
@@ -62,13 +83,16 @@ fn Line.settle(self, entry: Event?, earlier: [Event?]) -> Event? {
     every wording in @wordings { not wording.can_follow(earlier) }
   }
 
+  claim if entry is none or result != entry { is_first_choice(self, result, earlier) }
+
   if entry is some(event) and @allows(event, earlier) { return entry }
   @wordings.first_where(wording => wording.can_follow(earlier))?.event
 }
 
 // What happens if nobody interferes.
 pub fn original(book: [Line]) -> History {
-  claim is_sound(book, result)
+  claim is_sound(book, result) and is_complete(book, result)
+  claim every i in 0..book.size { is_first_choice(book[i], result[i], result[..i]) }
 
   var entries = History()
   for next in book { entries.push(next.settle(none, entries)) }
@@ -88,6 +112,15 @@ pub fn rewrite(book: [Line], history: [Event?], at: Size, event: Event) -> Histo
       (result[i] == history[i]) == book[i].allows(later, result[..i])
     }
   }
+
+  // A line that was blank, or has lost its event, is filled afresh.
+  claim every i in at + 1..book.size {
+    if history[i] is none or result[i] != history[i] {
+      is_first_choice(book[i], result[i], result[..i])
+    }
+  }
+
+  claim if is_complete(book, history) { is_complete(book, result) }
 
   var entries: History = history[..at]
   entries.push(event)

@@ -1,7 +1,7 @@
 // The register on the clerk's desk, and the three things that can be done to it: painting over an
 // entry, wiping the fluid off, and letting it dry.
 import ../story/events { Event }
-import ./history { History, Line, Wording, is_sound, rewrite }
+import ./history { History, Line, Wording, is_complete, is_first_choice, is_sound, rewrite }
 
 // A dab of fluid on one line, with a new event written on it.
 pub data Patch { at: Size, event: Event }
@@ -40,6 +40,9 @@ pub type Register {
   claim if @wet is some(wet) {
     is_sound(@book, wet.entries) and wet.patch.shows_in(wet.entries)
   }
+  // No line is ever blank if the causes of one of its events hold.
+  claim is_complete(@book, @ink)
+  claim if @wet is some(wet) { is_complete(@book, wet.entries) }
   // A dry correction is permanent. Not even a wet one can hide it.
   claim every patch in @dried { patch.shows_in(@ink) }
   claim if @wet is some(wet) {
@@ -47,6 +50,12 @@ pub type Register {
   }
 
 pub fn Register.new(lines: [Line]) -> Register {
+  claim is_permutation(result.book, lines)
+  claim result.dried.is_empty() and result.wet is none
+  claim every i in 0..lines.size {
+    is_first_choice(result.book[i], result.ink[i], result.ink[..i])
+  }
+
   book = lines.sorted_by(line => line.date)
   Register { ink: history.original(book), book }
 }
@@ -90,9 +99,26 @@ pub fn Register.paint(edit self, patch: Patch) {
       and not @is_dry(patch.at)
       and not patch.shows_in(@ink)
       and @dried.all(dry => dry.shows_in(rewrite(@book, @ink, patch.at, patch.event))))
+
+  // The reason that it gives is true.
+  claim if fails :still_wet { @wet is not none }
+  claim if fails :already_dry {
+    any dry in @dried { dry.at == patch.at }
+  }
+
+  claim if fails :already_says_so { @ink[patch.at] == some(patch.event) }
+  claim if fails :impossible {
+    patch.at >= @book.size or not @book[patch.at].allows(patch.event, @ink[..patch.at])
+  }
+
+  claim if fails :would_undo(dry) {
+    @dried.has(dry) and rewrite(@book, @ink, patch.at, patch.event)[dry.at] != some(dry.event)
+  }
+
   claim if fails { identical(self, old self) }
   claim identical(@book, old @book) and @ink == old @ink and @dried == old @dried
   claim if succeeds { @entries()[patch.at] == some(patch.event) }
+  claim if succeeds { @wet?.patch == patch }
 
   // Nothing that's dated before the correction changes.
   claim if succeeds {
@@ -106,6 +132,15 @@ pub fn Register.paint(edit self, patch: Patch) {
     every i in patch.at + 1..@book.size {
       if @ink[i] is some(event) {
         (@entries()[i] == some(event)) == @book[i].allows(event, @entries()[..i])
+      }
+    }
+  }
+
+  // A later line that was blank, or has lost its event, takes the first whose causes now hold.
+  claim if succeeds {
+    every i in patch.at + 1..@book.size {
+      if @ink[i] is none or @entries()[i] != @ink[i] {
+        is_first_choice(@book[i], @entries()[i], @entries()[..i])
       }
     }
   }

@@ -1,3 +1,4 @@
+import ./history { line, says }
 import ./samples { small_book }
 
 const catch_train = Patch { at: 1, event: :train_caught }
@@ -45,4 +46,15 @@ test "a wording has to be new, on its own line, and possible" {
 test "lines are put in order of date, and there may be none" {
   expect Register(small_book().reversed()) == Register(small_book())
   expect Register([]).entries().is_empty()
+}
+
+test "among lines with one date, a correction changes only those that are written after it" {
+  var register = Register([
+    line(1931_01_01, [says(:edith_teaches, [:unless(:train_caught)], "She teaches.")]),
+    line(1931_01_01, [says(:train_missed, [], "Missed."), says(:train_caught, [], "Caught.")]),
+    line(1931_01_01, [says(:edith_scholar, [:given(:train_caught)], "She studies.")]),
+  ])
+  register.paint(catch_train)
+  expected: History = [:edith_teaches, :train_caught, :edith_scholar]
+  expect register.entries() == expected
 }
