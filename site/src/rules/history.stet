@@ -46,6 +46,10 @@ pub fn Line.allows(self, event: Event, earlier: [Event?]) -> Bool {
   @wordings.any(wording => wording.event == event and wording.can_follow(earlier))
 }
 
+pub spec fn has_wording(line: Line, event: Event) -> Bool {
+  any wording in line.wordings { wording.event == event }
+}
+
 // Nothing has happened without its causes.
 pub spec fn is_sound(book: [Line], history: [Event?]) -> Bool {
   history.size == book.size and every i in 0..book.size {

@@ -1,7 +1,9 @@
 // The register on the clerk's desk, and the three things that can be done to it: painting over an
 // entry, wiping the fluid off, and letting it dry.
 import ../story/events { Event }
-import ./history { History, Line, Wording, is_complete, is_first_choice, is_sound, rewrite }
+import ./history {
+  History, Line, Wording, has_wording, is_complete, is_first_choice, is_sound, rewrite,
+}
 
 // A dab of fluid on one line, with a new event written on it.
 pub data Patch { at: Size, event: Event }
@@ -73,6 +75,10 @@ fn Register.is_possible(self, patch: Patch) -> Bool {
 
 // An event that isn't in the book is placed past its end, where `paint` refuses it.
 pub fn Register.patch_for(self, event: Event) -> Patch {
+  claim result.event == event and result.at <= @book.size
+  claim result.at == @book.size or has_wording(@book[result.at], event)
+  claim every i in 0..result.at { not has_wording(@book[i], event) }
+
   at = @book.find_where(line => line.wordings.any(wording => wording.event == event))
   Patch { at: at else @book.size, event }
 }
@@ -91,14 +97,20 @@ pub fn Register.alternatives(self, at: Size) -> List<Wording> {
   @book[at].wordings.filter(other => @ink[at] != other.event and other.can_follow(@ink[..at]))
 }
 
+// A correction is refused only for these reasons.
+pub spec fn will_take(register: Register, patch: Patch) -> Bool {
+  Patch { at, event } = patch
+  register.wet is none
+    and at < register.book.size
+    and register.book[at].allows(event, register.ink[..at])
+    and register.ink[at] != some(event)
+    and every dry in register.dried {
+      dry.at != at and rewrite(register.book, register.ink, at, event)[dry.at] == some(dry.event)
+    }
+}
+
 pub fn Register.paint(edit self, patch: Patch) {
-  // A correction is refused only for these reasons.
-  claim succeeds
-    == (old @wet is none
-      and @is_possible(patch)
-      and not @is_dry(patch.at)
-      and not patch.shows_in(@ink)
-      and @dried.all(dry => dry.shows_in(rewrite(@book, @ink, patch.at, patch.event))))
+  claim succeeds == will_take(old self, patch)
 
   // The reason that it gives is true.
   claim if fails :still_wet { @wet is not none }

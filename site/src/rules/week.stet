@@ -1,8 +1,8 @@
 // The clerk's week. Each day has one visitor, and enough fluid for one correction to dry.
 import json { Json }
 import ../story/events { Event }
-import ./history { Cause, History }
-import ./register { Patch, Register }
+import ./history { History, is_first_choice }
+import ./register { Patch, Register, will_take }
 
 pub table Weekday | title: Str {
   monday          | "Monday"
@@ -30,8 +30,19 @@ pub type Week {
   pub readonly wiped: List<History> = [],
   is_over: Bool = false,
 }
+  // The counter never closes on wet fluid, which could then be neither wiped nor dried.
+  claim if @is_over or @diary.size > Int(@today) { @register.wet is none }
+  // The diary has one page for each day that has closed, in order.
+  claim Int(@today) <= @diary.size <= Int(@today) + 1
+  claim every i in 0..@diary.size { Int(@diary[i].weekday) == i }
+  claim if @is_over { @diary.size == Weekday.all.size }
 
-pub fn Week.new(take register: Register) -> Week { Week { register } }
+pub fn Week.new(take register: Register) -> Week {
+  claim identical(result.register, register)
+  claim result.today == :monday and result.diary.is_empty() and result.wiped.is_empty()
+
+  Week { register }
+}
 
 pub fn Week.phase(self) -> Phase {
   if @is_over { return :over }
@@ -44,16 +55,101 @@ pub fn Week.this_morning(self) -> History {
   if @diary.get(Int(@today)) is some(day) { day.morning } else { @register.ink }
 }
 
+spec fn is_in_turn(move: Move, phase: Phase) -> Bool {
+  match move {
+    :paint(_) | :close_counter => phase == :open
+    :wipe | :let_dry => phase == :wet
+    :go_home => phase == :closed
+  }
+}
+
 // A move that's out of turn does nothing. A correction that won't take fails with its Refusal.
 pub fn Week.play(edit self, move: Move) {
+  spec was = old @register
+
   // No move takes a dry correction off the page.
   claim every patch in old @register.dried {
     @register.dried.has(patch) and @register.entries()[patch.at] == some(patch.event)
   }
 
-  // Only drying changes what's under the fluid.
+  // Only drying changes what's under the fluid, or makes anything permanent.
   claim move == :let_dry or @register.ink == old @register.ink
+  claim move == :let_dry or @register.dried == was.dried
+  claim identical(@register.book, was.book)
+  claim if fails or not is_in_turn(move, old @phase()) { identical(self, old self) }
+
+  // A move is refused just if it's a correction that the register won't take.
+  claim if move is :paint(event) and old @phase() == :open {
+    succeeds == will_take(was, was.patch_for(event))
+  } else {
+    succeeds
+  }
+
+  // Painting writes the event that was chosen, and leaves it wet.
+  claim if succeeds and move is :paint(event) and old @phase() == :open {
+    @phase() == :wet
+      and @register.wet?.patch == was.patch_for(event)
+      and @register.entries()[was.patch_for(event).at] == some(event)
+  }
+
+  // It changes nothing that's dated before that event.
+  claim if succeeds and move is :paint(event) and old @phase() == :open {
+    every i in 0..was.book.size {
+      if was.book[i].date < was.book[was.patch_for(event).at].date {
+        @register.entries()[i] == was.entries()[i]
+      }
+    }
+  }
+
+  // A later event survives just if its causes do. Any other later line is filled afresh.
+  claim if succeeds and move is :paint(event) and old @phase() == :open {
+    every i in was.patch_for(event).at + 1..was.book.size {
+      if was.entries()[i] is some(later) and was.book[i].allows(later, @register.entries()[..i]) {
+        @register.entries()[i] == some(later)
+      } else {
+        is_first_choice(was.book[i], @register.entries()[i], @register.entries()[..i])
+      }
+    }
+  }
+
+  // Wiping brings back what was under the fluid, and the clerk may try again.
   claim if move == :wipe and old @phase() == :wet { @register.entries() == old @register.ink }
+  claim if move == :wipe and old @phase() == :wet {
+    @register.wet is none and @phase() == :open and @wiped == old @wiped + [was.entries()]
+  } else {
+    @wiped == old @wiped
+  }
+
+  // Letting it set makes that correction dry, and the page stays as it read while it was wet.
+  claim if move == :let_dry and was.wet is some(wet) {
+    @register.dried == was.dried + [wet.patch]
+      and @register.ink == wet.entries
+      and @register.wet is none
+      and @phase() == :closed
+  }
+
+  // Closing the counter records the day as it began and ended. Nothing else changes the diary.
+  claim if move is :let_dry | :close_counter and is_in_turn(move, old @phase()) {
+    day = Day {
+      weekday: @today,
+      morning: was.ink,
+      evening: @register.ink,
+      correction: was.wet?.patch,
+    }
+
+    @diary == old @diary + [day] and @phase() == :closed
+  } else {
+    @diary == old @diary
+  }
+
+  // Only going home brings the next day, or ends the week.
+  claim if move != :go_home or old @phase() != :closed {
+    @today == old @today and @is_over == old @is_over
+  } else if old @today == :saturday {
+    @phase() == :over
+  } else {
+    Int(@today) == Int(old @today) + 1 and @phase() == :open
+  }
 
   match (@phase(), move) {
     (:open, :paint(event)) => @register.paint(@register.patch_for(event))
@@ -68,6 +164,8 @@ pub fn Week.play(edit self, move: Move) {
 }
 
 fn Week.close_counter(edit self) {
+  proved require @phase() is :open | :wet
+
   @diary.push(Day {
     weekday: @today,
     morning: @register.ink,
@@ -79,6 +177,8 @@ fn Week.close_counter(edit self) {
 }
 
 fn Week.go_home(edit self) {
+  proved require @phase() == :closed
+
   if Weekday.all.get(Int(@today) + 1) is some(tomorrow) {
     @today = tomorrow
   } else {
@@ -96,6 +196,9 @@ pub fn replay(found: Register, moves: [Move]) -> Week {
   claim every Week.play(so_far, _) returned _ {
     every patch in so_far.register.dried { result.register.dried.has(patch) }
   }
+
+  // However many moves are made, no more than one correction dries in a day.
+  claim result.register.dried.size - found.dried.size <= result.diary.size <= Int(result.today) + 1
 
   var week = Week(found)
   for move in moves {
