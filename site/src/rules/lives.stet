@@ -31,6 +31,10 @@ pub fn memory(event: Event, joy: Int, text: Str, then: Whereabouts? = none) -> M
 }
 
 pub fn Life.record(self, history: [Event?]) -> List<Memory> {
+  // The claims on pleas lean on this function, so this one says what a record is.
+  claim every item in result { @memories.has(item) and history.has(some(item.event)) }
+  claim every item in @memories { result.has(item) == history.has(some(item.event)) }
+
   @memories.filter(item => history.has(some(item.event)))
 }
 
@@ -57,9 +61,18 @@ fn Life.account(self, history: [Event?], other: [Event?]) -> Account {
     history.has(some(item.event)) and not other.has(some(item.event))
   }
 
+  claim is_own_account(result, self, history, other)
+
   only_here = @record(history).filter(item => not other.has(some(item.event)))
   var weightiest = only_here.sorted_by(item => -item.weight())
+  spec ranked = weightiest
   weightiest.truncate(most_memories)
+  prove only_here.size
+    == @memories.count(item => history.has(some(item.event)) and not other.has(some(item.event)))
+  prove ranked == weightiest + ranked[weightiest.size..]
+  prove weightiest.count(item => weightiest.has(item)) == weightiest.size
+  prove ranked.count(item => weightiest.has(item)) >= weightiest.size
+  prove only_here.count(item => weightiest.has(item)) == ranked.count(item => weightiest.has(item))
   Account {
     whereabouts: @whereabouts(history),
     memories: only_here.filter(item => weightiest.has(item)),
@@ -68,6 +81,9 @@ fn Life.account(self, history: [Event?], other: [Event?]) -> Account {
 
 // People ask for the happier life. If there's nothing in it, they ask for the one that they know.
 fn Life.plea(self, before: [Event?], after: [Event?]) -> Plea {
+  claim is_own_plea(result, self, before, after)
+  claim if @differs(before, after) { result.before.memories.size + result.after.memories.size > 0 }
+
   is_better = @joy(after) > @joy(before)
   Plea {
     person: @person,
@@ -76,6 +92,27 @@ fn Life.plea(self, before: [Event?], after: [Event?]) -> Plea {
     wants: if is_better { :wet_fluid } else { :old_ink },
     words: if is_better { @asks_to_keep } else { @asks_to_wipe },
   }
+}
+
+// The account has only this person's memories. It has all that the other life lacks, or as many as
+// there's time for.
+spec fn is_own_account(account: Account, life: Life, history: [Event?], other: [Event?]) -> Bool {
+  to_tell =
+    life.memories.count(item => history.has(some(item.event)) and not other.has(some(item.event)))
+  account.whereabouts == life.whereabouts(history)
+    and account.memories.size >= min(to_tell, 2)
+    and every item in account.memories { life.memories.has(item) }
+}
+
+spec fn is_own_plea(plea: Plea, life: Life, before: [Event?], after: [Event?]) -> Bool {
+  plea.person == life.person
+    and is_own_account(plea.before, life, before, after)
+    and is_own_account(plea.after, life, after, before)
+    and if life.record(after).sum(item => item.joy) > life.record(before).sum(item => item.joy) {
+      plea.wants == :wet_fluid and plea.words == life.asks_to_keep
+    } else {
+      plea.wants == :old_ink and plea.words == life.asks_to_wipe
+    }
 }
 
 pub fn pleas(cast: [Life], before: [Event?], after: [Event?]) -> List<Plea> {
@@ -98,6 +135,14 @@ pub fn pleas(cast: [Life], before: [Event?], after: [Event?]) -> List<Plea> {
       after.has(some(item.event)) and not before.has(some(item.event))
     }
   }
+
+  // Each tells their own memories, and asks in their own words for the happier life.
+  claim every plea in result {
+    any life in cast { is_own_plea(plea, life, before, after) }
+  }
+
+  // Nobody comes with nothing to tell.
+  claim every plea in result { plea.before.memories.size + plea.after.memories.size > 0 }
 
   cast.filter(life => life.differs(before, after)).map(life => life.plea(before, after))
 }
