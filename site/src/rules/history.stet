@@ -26,22 +26,27 @@ pub fn Cause.holds(self, earlier: [Event?]) -> Bool {
   }
 }
 
+// The other claims lean on `can_follow` and `allows`, so this spells them out afresh.
+spec fn has_its_causes(wording: Wording, earlier: [Event?]) -> Bool {
+  every cause in wording.causes {
+    match cause {
+      :given(needed) => any entry in earlier { entry == needed }
+      :either(one, other) => any entry in earlier { entry == one or entry == other }
+      :unless(barred) => every entry in earlier { entry != barred }
+    }
+  }
+}
+
 pub fn Wording.can_follow(self, earlier: [Event?]) -> Bool {
+  claim result == has_its_causes(self, earlier)
+
   @causes.all(cause => cause.holds(earlier))
 }
 
 // Whether the event belongs on this line, and has all its causes among the earlier entries.
 pub fn Line.allows(self, event: Event, earlier: [Event?]) -> Bool {
-  // The other claims lean on this function, so this one spells it out without its helpers.
-  claim result == any wording in @wordings {
-    wording.event == event and every cause in wording.causes {
-      match cause {
-        :given(needed) => any entry in earlier { entry == needed }
-        :either(one, other) => any entry in earlier { entry == one or entry == other }
-        :unless(barred) => every entry in earlier { entry != barred }
-      }
-    }
-  }
+  claim result
+    == any wording in @wordings { wording.event == event and has_its_causes(wording, earlier) }
 
   @wordings.any(wording => wording.event == event and wording.can_follow(earlier))
 }

@@ -54,3 +54,20 @@ test "a death is told, however little it was minded" {
   told = pleas([walter], missed, caught)[0].before.memories
   expect told.map(item => item.text) == ["married", "died"]
 }
+
+test "people are where their latest birth, death or move left them" {
+  june = life_of(
+    :june,
+    [
+      memory(:june_born, 5, "born", then: :in_town),
+      memory(:june_studies, 5, "left", then: :away),
+      memory(:surgery_opens, 5, "came home", then: :in_town),
+      memory(:june_in_london, 5, "promoted"),
+    ],
+    starts: :unborn,
+  )
+  expect june.whereabouts([]) == :unborn
+  expect june.whereabouts([:june_born]) == :in_town
+  expect june.whereabouts([:june_born, :june_studies, :june_in_london]) == :away
+  expect june.whereabouts([:june_born, :june_studies, :surgery_opens]) == :in_town
+}

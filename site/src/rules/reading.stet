@@ -17,6 +17,24 @@ pub data Row { key at: Size, date: Date, entry: Event?, underneath: Event?, mark
 pub data Reason { key event: Event, has_happened: Bool }
 
 pub fn rows(register: Register) -> List<Row> {
+  // Every line is there, in order, with what it says now and what it says under the fluid.
+  claim result.size == register.book.size
+  claim every at, row in result {
+    row.at == at
+      and row.date == register.book[at].date
+      and row.entry == register.entries()[at]
+      and row.underneath == register.ink[at]
+  }
+
+  // Just the lines that the fluid changes are marked as wet, and just the dry ones as dry.
+  claim every row in result {
+    (row.mark is :wet_patch | :rewritten) == (row.entry != row.underneath)
+  }
+
+  claim every row in result {
+    (row.mark == :dry_patch) == any dry in register.dried { dry.at == row.at }
+  }
+
   var all = List<Row>()
   for at, entry in register.entries() {
     date = register.book[at].date

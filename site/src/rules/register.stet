@@ -40,7 +40,9 @@ pub type Register {
   // No event is ever on the page without its causes.
   claim is_sound(@book, @ink)
   claim if @wet is some(wet) {
-    is_sound(@book, wet.entries) and wet.patch.shows_in(wet.entries)
+    is_sound(@book, wet.entries)
+      and wet.patch.shows_in(wet.entries)
+      and not wet.patch.shows_in(@ink)
   }
   // No line is ever blank if the causes of one of its events hold.
   claim is_complete(@book, @ink)
@@ -64,6 +66,8 @@ pub fn Register.new(lines: [Line]) -> Register {
 
 // The entries as they read now.
 pub fn Register.entries(self) -> [Event?] {
+  claim if @wet is some(wet) { result == wet.entries } else { result == @ink }
+
   if @wet is some(wet) { wet.entries } else { @ink }
 }
 
@@ -84,6 +88,8 @@ pub fn Register.patch_for(self, event: Event) -> Patch {
 }
 
 pub fn Register.wording(self, event: Event) -> Wording {
+  claim result.event == event and any line in @book { line.wordings.has(result) }
+
   for line in @book {
     if line.wordings.first_where(it => it.event == event) is some(found) { return found }
   }
@@ -93,6 +99,19 @@ pub fn Register.wording(self, event: Event) -> Wording {
 
 // The other things that a line could say, given all that came before it.
 pub fn Register.alternatives(self, at: Size) -> List<Wording> {
+  // The clerk is offered every correction that would take, and nothing on a line that's dry.
+  claim every event: Event {
+    if will_take(self, Patch { at, event }) {
+      any other in result { other.event == event }
+    }
+  }
+
+  claim every other in result {
+    @book[at].allows(other.event, @ink[..at])
+      and @ink[at] != some(other.event)
+      and every dry in @dried { dry.at != at }
+  }
+
   if @is_dry(at) { return [] }
   @book[at].wordings.filter(other => @ink[at] != other.event and other.can_follow(@ink[..at]))
 }

@@ -45,6 +45,11 @@ pub fn Week.new(take register: Register) -> Week {
 }
 
 pub fn Week.phase(self) -> Phase {
+  // The page offers to wipe in just this phase.
+  claim (result == :wet) == (@register.wet is not none)
+  claim (result is :closed | :over) == any day in @diary { day.weekday == @today }
+  claim (result == :over) == @is_over
+
   if @is_over { return :over }
   if @diary.size > Int(@today) { return :closed }
   if @register.wet is none { :open } else { :wet }
