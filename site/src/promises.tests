@@ -1,0 +1,100 @@
+// No claim says what a view draws, so these read the spec's rules back from the page.
+import json
+import test_tabs { BrowserTab, css, wait }
+import ./rules/register { Register }
+import ./rules/saving { Saved }
+import ./rules/week { Move, replay }
+import ./steps { correct, open_office }
+import ./story/cast
+import ./story/events { Event }
+import ./story/town
+
+with test_tabs
+
+fn words_in(register: Register, history: [Event?]) -> List<Text> {
+  history.filter_map(entry => entry).map(event => register.wording(event).text)
+}
+
+fn names_of_the_changed(before: [Event?], after: [Event?]) -> List<Text> {
+  changed = Event.all.filter(event => before.has(some(event)) != after.has(some(event)))
+  Set.of(changed.flat_map(cast.concerned)).keys().map(person => Text(person.first_name)).sorted()
+}
+
+test "each of Monday's corrections shows its history and its whole queue, and wipes off exactly" {
+  set_time_limit(240s)
+  found = town.as_found()
+  tab = open_office()
+  (book, signs) = (tab.texts(css(".entry > button")), tab.texts(css(".street text")))
+  var tried = 0
+  for at, entry in found.ink {
+    for wording in found.alternatives(at) {
+      painted = replay(found, [:paint(wording.event)]).register
+      correct(tab, words_in(found, [entry])[0], wording.text)
+      expect tab.texts(css(".mark-wet_patch .words")) == [wording.text]
+      expect tab.texts(css(".queue .name")).sorted()
+        == names_of_the_changed(found.ink, painted.entries())
+
+      tab.click("All entries")
+      expect tab.texts(css(".entry .words:not(.blank)")) == words_in(found, painted.entries())
+      expect tab.texts(css(".entry del"))
+        == words_in(found, found.ink.filter(it => not painted.entries().has(it)))
+
+      tab.click("Wipe it off")
+      expect tab.texts(css(".entry > button")) == book and tab.texts(css(".street text")) == signs
+      expect tab.count(css(".queue")) == 0
+      tried += 1
+    }
+  }
+
+  expect tried == 14
+}
+
+fn load(tab: BrowserTab, moves: [Move]) {
+  var saved = Saved()
+  for move in moves { saved.add(move) }
+  tab.store(:local, "withy-cross", json.encode(saved))
+  tab.reload()
+}
+
+fn saved_moves(tab: BrowserTab) -> List<Move> {
+  json.decode<Saved>(tab.stored(:local, "withy-cross") else panic("nothing is saved")).moves
+}
+
+const monday: List<Move> = [:paint(:edith_steps_in), :let_dry, :go_home]
+
+test "Monday's correction is still dry after a thousand moves, and Tuesday's can join it" {
+  set_time_limit(120s)
+  var moves = monday
+  for _ in 0..500 { moves += [:paint(:frank_stays), :wipe] }
+  tab = open_office()
+  load(tab, moves)
+  tab.click("Paint it in")
+  tab.click("Let it set")
+  tab.reload()
+  expect tab.texts(css(".mark-dry_patch .date b")) == ["1929", "1952", "1958"]
+  expect saved_moves(tab) == moves + [:paint(:house_to_clement), :let_dry]
+}
+
+// Either tab's move may be saved first, and the other's then comes out of turn.
+test "if one tab wipes just as another lets it set, the first to be saved wins" {
+  tab = open_office()
+  load(tab, [:paint(:train_caught), :let_dry, :wipe])
+  expect tab.texts(css(".mark-dry_patch .date b")) == ["1929", "1931"]
+  load(tab, [:paint(:train_caught), :wipe, :let_dry])
+  expect tab.texts(css(".mark-dry_patch .date b")) == ["1929"] and tab.is_visible("Paint it in")
+}
+
+test "one tab's clock doesn't dry the correction that another has just painted in its place" {
+  set_time_limit(120s)
+  (tab, other) = (open_office(), open_office())
+  correct(tab, "darts final", "stays at the mill")
+  wait(72.5s)
+  expect tab.is_visible("Dries in 0:03")
+  other.store(
+    :local,
+    "withy-cross",
+    `{"moves":[{"paint":"frank_stays"},"wipe",{"paint":"petition_arrives"}]}`,
+  )
+  wait(20.5s)
+  expect tab.is_visible("Dries in 1:10") and saved_moves(tab).size == 3
+}
