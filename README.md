@@ -20,23 +20,35 @@ To run it, with Node 22.15 or later:
 
 ## The rules that it keeps
 
-These are proved for any book of entries, and not just this town's.
+These are proved for any book of entries, and not just this town's. The page makes every move through `Week.play`.
 
 | Rule | What's proved | In site/src/rules |
 |-|-|-|
-| The earlier past is safe | A correction changes no entry that's dated before it. | `Register.paint` |
-| Events need their causes | No event is ever in the register without its causes. A later event survives a correction if its causes hold, and only then. A cause can also be that something didn't happen. | `Register`, `Register.paint`, `Line.allows` |
-| Only those affected plead | Given two histories, there's one plea for each person whose record differs, and none for anyone else. Each memory that they tell is of an event in that life and not in the other. | `pleas` |
-| Wiping is exact | Painting and then wiping leaves the register identical. | `wiping_restores_everything`, `Week.play` |
-| Dry is permanent | No move takes a dry correction out of the register, or hides it under a wet one. | `Register`, `Week.play` |
+| A correction takes | Painting writes the event that was chosen, on the first line that has a wording for it, and leaves it wet. Letting it set makes that correction dry, and changes no entry. | `Week.play`, `Register.patch_for` |
+| The earlier past is safe | A correction changes no entry that's dated before it. | `Week.play`, `Register.paint` |
+| Events need their causes | No event is ever in the register without its causes. A later event survives a correction if its causes hold, and only then. A cause can also be that something didn't happen. | `Week.play`, `Register`, `Line.allows` |
+| Causes have their effects | A later line that was blank, or has lost its event, takes the first of its events whose causes hold. It's blank only if there's none. | `Week.play`, `Register` |
+| Only those affected plead | Given two histories, there's one plea for each person whose record differs, and none for anyone else. Each tells only their own memories, of events in one life and not in the other: at least two of each life, or all that there are, and never nothing at all. They ask in their own words for the happier life, or in a tie for the old one. | `pleas` |
+| Wiping is exact | Painting and then wiping leaves the register identical, and the day still open. | `wiping_restores_everything`, `Week.play` |
+| Dry is permanent | No move, or list of moves, takes a dry correction out of the register, or hides it under a wet one. Adding a move to a saved game leaves the earlier ones as they were. | `Register`, `Week.play`, `replay`, `Saved` |
+| One a day | No more than one correction dries in a day, and no day ends with one wet. | `Week`, `Week.play`, `replay` |
+| The ledger is complete | Before they're filtered, its rows are every line in order. Just the changed ones are marked wet, and just the dry ones dry. A line's other wordings include every one that would take. | `rows`, `Register.alternatives` |
 
-The second rule and the last could disagree, if a new correction took away the cause of a dry one. Then the fluid won't take, and the page says which entry is in the way. It's the corrected entry that is permanent: what followed from it can still be changed by another correction. It's proved that the register refuses a correction only for that reason, or because another is wet, the line is dry or says so already, or the wording couldn't follow from what came before. It's also proved that **Begin again** does nothing unless you confirm it.
+Two rules could disagree, if a new correction took away the cause of a dry one. Then the fluid won't take, and the page says which entry is in the way. It's the corrected entry that is permanent: what followed from it can still be changed by another correction. It's proved that the register refuses a correction only for that reason, or because another is wet, the line is dry or says so already, or the wording couldn't follow from what came before, and that the reason it gives is true. Lines with the same date count in the order that they're written.
+
+For the whole page, it's proved in app.stet that **Begin again** does nothing unless you confirm it, and that nothing writes to the browser's storage except `play`, `keep_wet` and `begin_again` in desk.stet.
+
+### Where the proofs stop
 
 These are only tested:
 
-- All that the page shows, including that it gives the rules the right two histories, and the clock, saving, two tabs at once, and one correction a day.
-- Which side each person takes, which memories they choose, who visits, and how the street looks.
-- That the story holds together. An entry is on the record of everyone whom it names. In all 566 histories, nothing happens to someone who's unborn or dead, and each visitor is alive and has something to ask. Whether the prose makes sense in every one of them isn't checked.
+- **Saving.** That those three functions, of one line each, save what they should, and that the page replays all of it. A saved game that can't be read starts a new one. If two tabs save within a few milliseconds, the browser may lose one of the moves.
+- **Old games under a new story.** The proofs are about one book, and a saved game is replayed through today's, which skips a move that it refuses. So story/first_edition.tests keeps the causes as they were published, and story/old_saves.tests checks that every week that could be played on them still leaves the same events and dry corrections. You can reword the story, or add lines, but that test fails if an edit would change a saved town. It doesn't cover events that are added later, so freeze a second edition when you publish some.
+- **All that the page shows,** including that it gives the rules the right two histories and the chosen event, and the clock, and two tabs at once. promises.tests paints each of Monday's 14 possible corrections, reads back the register and the queue, and wipes it off.
+- **The people and the street.** Which memories they choose, whether they're alive or away, who visits, the ending's totals, and how the street looks.
+- **That the story holds together.** An entry is on the record of everyone whom it names. In all 566 histories, nothing happens to someone who's unborn or dead, and each visitor is alive and has something to ask. Whether the prose makes sense in every one of them isn't checked.
+
+It isn't proved that the page never panics. That each event has a wording, that each person has a life, and that Miss Quill's own correction takes are checked as it runs, and tested.
 
 ## The code
 

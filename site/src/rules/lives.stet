@@ -67,6 +67,8 @@ fn Life.account(self, history: [Event?], other: [Event?]) -> Account {
   var weightiest = only_here.sorted_by(item => -item.weight())
   spec ranked = weightiest
   weightiest.truncate(most_memories)
+
+  // Sorting loses nothing, so the last filter finds each of the weightiest again.
   prove only_here.size
     == @memories.count(item => history.has(some(item.event)) and not other.has(some(item.event)))
   prove ranked == weightiest + ranked[weightiest.size..]
