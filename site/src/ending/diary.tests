@@ -61,3 +61,14 @@ test "beginning again asks first, and then forgets everything" {
   tab.click("Forget it all")
   expect entries(tab) == found and tab.has_text(css(".today"), "Monday, day 1 of 6")
 }
+
+test "a question that was left open on Sunday doesn't forget the week that another tab has begun" {
+  (tab, other) = (open_office(), open_office())
+  refuse(tab, days: 6)
+  tab.click("Begin again")
+  other.click("Begin again")
+  other.click("Forget it all")
+  grant(other)
+  tab.click("Forget it all")
+  expect other.texts(css(".mark-dry_patch .date b")) == ["1929", "1931"]
+}
