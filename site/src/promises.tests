@@ -49,10 +49,14 @@ test "each of Monday's corrections shows its history and its whole queue, and wi
   expect tried == 14
 }
 
-fn load(tab: BrowserTab, moves: [Move]) {
+fn save_from_another_tab(tab: BrowserTab, moves: [Move]) {
   var saved = Saved()
   for move in moves { saved.add(move) }
   tab.store(:local, "withy-cross", json.encode(saved))
+}
+
+fn load(tab: BrowserTab, moves: [Move]) {
+  save_from_another_tab(tab, moves)
   tab.reload()
 }
 
@@ -97,4 +101,26 @@ test "one tab's clock doesn't dry the correction that another has just painted i
   )
   wait(20.5s)
   expect tab.is_visible("Dries in 1:10") and saved_moves(tab).size == 3
+}
+
+fn idle_days(count: Int) -> List<Move> {
+  var moves = List<Move>()
+  for _ in 0..count { moves += [:close_counter, :go_home] }
+  moves
+}
+
+test "beginning again forgets the week that it asked about, and no other at any stage" {
+  set_time_limit(120s)
+  (asked_about, newer) = (idle_days(6), monday + idle_days(5))
+  var games: List<List<Move>> = [asked_about]
+  for size in 0..=newer.size { games.push(newer[..size]) }
+
+  tab = open_office()
+  for game in games {
+    load(tab, asked_about)
+    tab.click("Begin again")
+    save_from_another_tab(tab, game)
+    tab.click("Forget it all")
+    expect saved_moves(tab) == if game == asked_about { [] } else { game }
+  }
 }
