@@ -9,7 +9,7 @@ import ./rules/week { Weekday }
 import ./street/window { OfficeWindow }
 
 // A finished town is never thrown away unless the player agrees.
-claim before desk.begin_again() { dialog.confirm returned true }
+claim before desk.begin_again(_) { dialog.confirm returned true }
 
 // Nothing else touches what's saved, so no handler can go around that question.
 claim never uses Storage except [Storage.get, desk.play, desk.keep_wet, desk.begin_again]

@@ -16,7 +16,8 @@ const seconds_per_plea = 15
 
 live saved = storage.slot("withy-cross", Saved())
 
-pub live game = week.replay(town.as_found(), @saved.value.moves)
+pub live moves = @saved.value.moves
+pub live game = week.replay(town.as_found(), @moves)
 pub live register = @game.register
 pub live phase = @game.phase()
 pub live visit = visits.caller(visitors.everyone, @game.today, @game.this_morning())
@@ -28,7 +29,7 @@ pub live pleas = lives.pleas(cast.everyone, @register.ink, @register.entries())
 live first_concerned = @register.wet.map(wet => cast.concerned(wet.patch.event)) else []
 
 // This changes with each move, whichever tab it's made in.
-pub live turn = @saved.value.moves.size
+pub live turn = @moves.size
 
 // This is saved, so that a reload or another tab can't dry what the player is keeping wet.
 live kept_wet = storage.slot("withy-cross-kept-wet", false)
@@ -61,7 +62,10 @@ pub fn reread_letter(is_reading: Bool) { @is_rereading_letter = is_reading }
 
 pub fn play(move: Move) { @saved.change(it => it.add(move)) }
 
-pub fn begin_again() { @saved.set(Saved()) }
+// Forgets the game that has these moves. Another tab may have begun a newer one, which is kept.
+pub fn begin_again(finished: [Move]) {
+  @saved.change(it => if it.moves == finished { it = Saved() })
+}
 
 // Returns why the fluid wouldn't take, or none if it did.
 pub fn paint(event: Event) -> Refusal? {

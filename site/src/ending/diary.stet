@@ -59,6 +59,7 @@ fn what_became_of_the_visitor(day: Day) -> Text {
 action ask_to_begin_again() {
   skip if running
 
+  finished = desk.moves
   detail = "A new clerk will start on Monday, and this town will be forgotten, even by you."
   if await dialog.confirm(
     "Begin again?",
@@ -66,6 +67,6 @@ action ask_to_begin_again() {
     accept: "Forget it all",
     is_destructive: true,
   ) {
-    desk.begin_again()
+    desk.begin_again(finished)
   }
 }

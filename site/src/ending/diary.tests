@@ -72,3 +72,17 @@ test "a question that was left open on Sunday doesn't forget the week that anoth
   tab.click("Forget it all")
   expect other.texts(css(".mark-dry_patch .date b")) == ["1929", "1931"]
 }
+
+test "a week whose last days couldn't be saved can still be begun again" {
+  tab = open_office()
+  refuse(tab, days: 4)
+  tab.set_storage_full(true)
+  for _ in 0..2 {
+    tab.press_in("Say it can’t be done", "enter")
+    tab.press_in("Lock up for the night", "enter")
+  }
+
+  tab.press_in("Begin again", "enter")
+  tab.press_in("Forget it all", "enter")
+  expect tab.has_text(css(".today"), "Monday, day 1 of 6")
+}
