@@ -71,3 +71,20 @@ test "the form shows the wording that will be painted in" {
   tab.click("Paint it in")
   expect tab.texts(css(".mark-wet_patch .words")) == asked
 }
+
+test "once it's dry, Dora doesn't remember five shillings that never came" {
+  tab = open_office()
+  refuse(tab, days: 2)
+  expect tab.has_text(css(".said"), "Five shillings came from Canada")
+  correct(tab, "is billeted", "at the Ferryman")
+  tab.click("Let it set")
+  expect tab.texts(css(".said")) == ["Oh well. It’s liver tonight."]
+}
+
+test "once it's dry, Clement isn't at the counter of a town that he never came to" {
+  tab = open_office()
+  grant(tab)
+  correct(tab, "By one vote", "river wall")
+  tab.click("Let it set")
+  expect tab.texts(css(".speaker figcaption p")) == ["was never here today"]
+}
