@@ -68,9 +68,11 @@ view Farewell(visit: Visit) {
     :content => <Speaker person={person} mood={:glad} caption="has forgotten asking">
       <p class="said">{visit.if_content}</p>
     </Speaker>
-    :disappointed => <Speaker person={person} mood={:troubled} caption="still wants {visit.wish}">
-      <p class="said">{visit.if_not}</p>
-    </Speaker>
+    :disappointed(remembered) => {
+      <Speaker person={person} mood={:troubled} caption="still wants {remembered.wish}">
+        <p class="said">{remembered.if_not}</p>
+      </Speaker>
+    }
     :gone => {
       <Speaker person={person} mood={:grave} caption="was never here today" is_fading={true}>
         <p class="said">

@@ -51,7 +51,7 @@ fn what_became_of_the_visitor(day: Day) -> Text {
   name = visit.person.first_name
   match visit.outcome(cast.life_of(visit.person), day.morning, day.evening) {
     :content => "{name} went home content."
-    :disappointed => "{name} went home without."
+    :disappointed(_) => "{name} went home without."
     :gone => "{name} wasn’t there to be told."
   }
 }

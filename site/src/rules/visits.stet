@@ -19,16 +19,24 @@ pub data Visit {
   if_not: Text,
 }
 
-pub type Outcome = content | disappointed | gone
+// Someone who's disappointed speaks of the visit that they remember making.
+pub type Outcome = content | disappointed(Visit) | gone
+
+fn Visit.has_reason(self, history: [Event?]) -> Bool { @causes.all(cause => cause.holds(history)) }
 
 // The day's first visitor who has a reason to come.
 pub fn caller(visits: [Visit], day: Weekday, history: [Event?]) -> Visit? {
-  visits.first_where(visit => visit.day == day and visit.causes.all(cause => cause.holds(history)))
+  visits.first_where(visit => visit.day == day and visit.has_reason(history))
 }
 
 // A correction can take the visitor away from the counter altogether.
 pub fn Visit.outcome(self, life: Life, morning: [Event?], evening: [Event?]) -> Outcome {
+  // Nobody goes on asking for a reason that has been painted out.
+  claim if result is :disappointed(remembered) {
+    remembered.person == @person and every cause in remembered.causes { cause.holds(evening) }
+  }
+
   whereabouts = life.whereabouts(evening)
   if whereabouts != :in_town and whereabouts != life.whereabouts(morning) { return :gone }
-  if @content_if.holds(evening) { :content } else { :disappointed }
+  if @content_if.holds(evening) { :content } else { :disappointed(self) }
 }

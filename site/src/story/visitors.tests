@@ -25,7 +25,7 @@ test "who comes, and what they say, follows from the corrections so far" {
 
 test "a wish can be granted in another way, or can cost the visitor their life" {
   expect outcome_of(nora, :billet_at_inn) == :content
-  expect outcome_of(nora, :train_caught) == :disappointed
+  expect outcome_of(nora, :train_caught) == :disappointed(nora)
   expect outcome_of(walter, :petition_arrives) == :gone
 }
 
