@@ -5,6 +5,7 @@ import ../ledger/bookmark
 import ../ledger/brush { Brush }
 import ../rules/visits { Visit }
 import ../story/cast
+import ../story/visitors
 import ./speaker { Speaker }
 
 pub view Request(visit: Visit) {
@@ -63,8 +64,9 @@ pub view Evening() {
 
 view Farewell(visit: Visit) {
   person = visit.person
+  life = cast.life_of(person)
 
-  match visit.outcome(cast.life_of(person), desk.game.this_morning(), desk.register.ink) {
+  match visit.outcome(visitors.everyone, life, desk.game.this_morning(), desk.register.ink) {
     :content => <Speaker person={person} mood={:glad} caption="has forgotten asking">
       <p class="said">{visit.if_content}</p>
     </Speaker>

@@ -49,7 +49,7 @@ fn what_was_written(day: Day) -> Text {
 fn what_became_of_the_visitor(day: Day) -> Text {
   visit = visits.caller(visitors.everyone, day.weekday, day.morning) else return "Nobody came."
   name = visit.person.first_name
-  match visit.outcome(cast.life_of(visit.person), day.morning, day.evening) {
+  match visit.outcome(visitors.everyone, cast.life_of(visit.person), day.morning, day.evening) {
     :content => "{name} went home content."
     :disappointed(_) => "{name} went home without."
     :gone => "{name} wasn’t there to be told."

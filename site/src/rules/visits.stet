@@ -29,14 +29,22 @@ pub fn caller(visits: [Visit], day: Weekday, history: [Event?]) -> Visit? {
   visits.first_where(visit => visit.day == day and visit.has_reason(history))
 }
 
-// A correction can take the visitor away from the counter altogether.
-pub fn Visit.outcome(self, life: Life, morning: [Event?], evening: [Event?]) -> Outcome {
+// A correction can take the visitor away from the counter altogether. If it takes only their reason
+// for coming, they came on another of the day's `visits`, or not at all.
+pub fn Visit.outcome(self, visits: [Visit], life: Life, morning: [Event?], evening: [Event?]) -> Outcome {
   // Nobody goes on asking for a reason that has been painted out.
   claim if result is :disappointed(remembered) {
     remembered.person == @person and every cause in remembered.causes { cause.holds(evening) }
   }
 
+  // Nobody vanishes on a day when nothing has changed.
+  claim if @has_reason(morning) and evening == morning { result != :gone }
+
   whereabouts = life.whereabouts(evening)
   if whereabouts != :in_town and whereabouts != life.whereabouts(morning) { return :gone }
-  if @content_if.holds(evening) { :content } else { :disappointed(self) }
+  if @content_if.holds(evening) { return :content }
+  if @has_reason(evening) { return :disappointed(self) }
+
+  their_own = visits.filter(visit => visit.person == @person)
+  if caller(their_own, @day, evening) is some(other) { :disappointed(other) } else { :gone }
 }

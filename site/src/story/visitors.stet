@@ -3,7 +3,7 @@ import ../rules/visits { Visit }
 const edith = Visit {
   day: :monday,
   person: :edith,
-  causes: [:given(:edith_declines)],
+  causes: [:given(:edith_teaches), :unless(:edith_steps_in)],
   speech: "You have me down as missing a train in 1931. I had an audition in London. I’ve been "
     + "perfectly happy, you understand. But I should have liked to play to a full hall, once.",
   asks: :train_caught,

@@ -14,7 +14,7 @@ fn corrected(event: Event) -> Register {
 }
 
 fn outcome_of(visit: Visit, event: Event) -> Outcome {
-  visit.outcome(life_of(visit.person), town.as_found().ink, corrected(event).ink)
+  visit.outcome(everyone, life_of(visit.person), town.as_found().ink, corrected(event).ink)
 }
 
 test "who comes, and what they say, follows from the corrections so far" {
@@ -27,6 +27,15 @@ test "a wish can be granted in another way, or can cost the visitor their life" 
   expect outcome_of(nora, :billet_at_inn) == :content
   expect outcome_of(nora, :train_caught) == :disappointed(nora)
   expect outcome_of(walter, :petition_arrives) == :gone
+}
+
+test "Edith still wants her full hall in a town that never had the Regal" {
+  expect outcome_of(edith, each(:vote_for_wall, :vote_for_baths)) == :disappointed(edith)
+}
+
+test "someone who loses one reason for coming remembers having come for another" {
+  expect outcome_of(walter, :train_held) == :disappointed(walter_homesick)
+  expect outcome_of(clement_worried, :vote_for_baths) == :disappointed(clement)
 }
 
 test "Edith comes home from London, so she's there to forget that she asked" {
