@@ -1,5 +1,5 @@
 import test_tabs { css }
-import ../steps { open_entry, open_office, years }
+import ../steps { correct, open_entry, open_office, years }
 
 with test_tabs
 
@@ -25,4 +25,12 @@ test "an entry's causes can be followed back, even through a blank line" {
   tab.click("1952, never happened: Peter Ash is taught to swim.")
   expect tab.is_focused(css(".entry > button", showing: "Nothing happens."))
   expect tab.texts(css(".reasons b")) == ["1951, never happened:", "1947, never happened:"]
+}
+
+test "an entry that's there for want of another says what was wanting" {
+  tab = open_office()
+  correct(tab, "father’s blessing", "marries Tomasz")
+  open_entry(tab, "own name painted")
+  expect tab.texts(css(".reasons li"))
+    == ["1946, never happened: Dora Bell marries Stanley Crake, with her father’s blessing."]
 }
