@@ -13,7 +13,7 @@ pub fn every_town() -> List<Register> {
   towns
 }
 
-fn corrections_of(found: Register, at: Size) -> List<Register> {
+pub fn corrections_of(found: Register, at: Size) -> List<Register> {
   var towns = List<Register>()
   for wording in found.alternatives(at) {
     var corrected = found

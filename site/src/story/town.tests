@@ -1,6 +1,7 @@
 import ../rules/history { Cause }
+import ../rules/reading
 import ./events { Event }
-import ./every_town { every_town }
+import ./every_town { corrections_of, every_town }
 
 fn named_by(cause: Cause) -> List<Event> {
   match cause {
@@ -41,4 +42,24 @@ test "every event happens in some town, but for the one that Miss Quill painted 
   expect Set.of(towns.map(found => found.ink)).size == 566
   unseen = Event.all.filter(event => not towns.any(found => found.ink.has(some(event))))
   expect unseen == [Event.quill_as_she_was]
+}
+
+test "in every town, each entry that a correction rewrites gives a reason that has changed too" {
+  set_time_limit(120s)
+  var unexplained = Set<Event?>()
+  for found in every_town() {
+    for at in 0..found.book.size {
+      for corrected in corrections_of(found, at) {
+        for later in at + 1..found.book.size {
+          if corrected.ink[later] == found.ink[later] { continue }
+          reasons = reading.reasons(corrected, later)
+          if reasons.all(reason => reason.has_happened == found.ink.has(some(reason.event))) {
+            unexplained.add(corrected.ink[later])
+          }
+        }
+      }
+    }
+  }
+
+  expect unexplained.keys() == []
 }
