@@ -1,6 +1,7 @@
 // The register as the clerk reads it: what each line says, and why.
 import ../story/events { Event }
 import ./dates { Date }
+import ./history { Cause, Wording, original }
 import ./register { Register }
 
 pub type Mark =
@@ -59,8 +60,9 @@ pub fn reasons(register: Register, at: Size) -> List<Reason> {
   entries = register.entries()
   entry = entries[at]
   causes = match entry {
-    some(event) => register.wording(event).causes
-    none => register.book[at].wordings.flat_map(it => it.causes).filter(it => not it.holds(entries))
+    some(event) =>
+      register.wording(event).causes + lacking(passed_over(register, at, event), entries)
+    none => lacking(register.book[at].wordings, entries)
   }
 
   var events = Set<Event>()
@@ -76,4 +78,21 @@ pub fn reasons(register: Register, at: Size) -> List<Reason> {
   }
 
   events.keys().map(event => Reason { event, has_happened: entries.has(some(event)) })
+}
+
+fn lacking(wordings: [Wording], entries: [Event?]) -> List<Cause> {
+  wordings.flat_map(wording => wording.causes).filter(cause => not cause.holds(entries))
+}
+
+// The wordings that an event is on its line for want of. There are none if the event needed a cause
+// that the town didn't always have, since that cause is then reason enough.
+fn passed_over(register: Register, at: Size, event: Event) -> List<Wording> {
+  if not register.wording(event).can_follow(original(register.book)) { return [] }
+
+  wordings = register.book[at].wordings
+  place = wordings.find_where(it => it.event == event) else panic("an entry is on its own line")
+  ahead = wordings[..place]
+
+  // If one of them could have happened, this event is the clerk's own choice.
+  if ahead.any(it => it.can_follow(register.entries())) { [] } else { ahead }
 }
