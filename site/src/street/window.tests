@@ -45,3 +45,11 @@ test "the street as it was this morning has yesterday's correction in it" {
   tab.click("Show it as it was")
   expect shows(tab, "No. 2, with a blue plaque") and shows(tab, "The petrol station")
 }
+
+test "Ruth isn't in the street until the year that she's born" {
+  tab = open_office()
+  tab.type("Year", "1930")
+  expect not shows(tab, "Ruth Sallow")
+  tab.type("Year", "1931")
+  expect shows(tab, "Ruth Sallow")
+}
