@@ -27,6 +27,10 @@ pub fn concerned(event: Event) -> List<Person> {
   everyone.filter(life => life.memories.any(item => item.event == event)).map(life => life.person)
 }
 
-pub fn in_town(history: [Event?]) -> List<Person> {
+// The people in the street in a year, given the history up to then.
+pub fn in_town(history: [Event?], year: Int) -> List<Person> {
+  // Nobody is seen before they're born, whether or not their birth is an entry.
+  claim every person in result { person.born <= year }
+
   everyone.filter(life => life.whereabouts(history) == :in_town).map(life => life.person)
 }

@@ -38,7 +38,7 @@ pub view OfficeWindow() {
       <Street
         looks={scenery.street(@shown)}
         earlier={scenery.street(@earlier)}
-        people={cast.in_town(@shown)}
+        people={cast.in_town(@shown, @year)}
         year={@year}
       />
     </div>
