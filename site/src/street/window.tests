@@ -1,4 +1,4 @@
-import test_tabs { BrowserTab, css, role }
+import test_tabs { BrowserTab, css, role, wait }
 import ../steps { correct, grant, open_office }
 
 with test_tabs
@@ -52,4 +52,13 @@ test "Ruth isn't in the street until the year that she's born" {
   expect not shows(tab, "Ruth Sallow")
   tab.type("Year", "1931")
   expect shows(tab, "Ruth Sallow")
+}
+
+test "the keyboard can find out who is in the street" {
+  tab = open_office()
+  tab.focus("Year")
+  tab.press("shift+tab")
+  tab.press("end")
+  wait(1s)
+  expect tab.texts(role(:tooltip)) == ["Josie Baptiste, born 1960"]
 }
