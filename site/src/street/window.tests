@@ -62,3 +62,27 @@ test "the keyboard can find out who is in the street" {
   wait(1s)
   expect tab.texts(role(:tooltip)) == ["Josie Baptiste, born 1960"]
 }
+
+test "Tab and the arrows reach every tooltip on the page" {
+  set_time_limit(120s)
+  tab = open_office()
+  tab.click("Paint it in")
+  tab.click("Keep it wet")
+  tab.click("Show it as it was")
+  tips = tab.count(css("[data-tip]"))
+  var reached = Set<Text>()
+  tab.focus("How it works")
+  while not tab.is_focused(css(".entry:last-child > button")) {
+    tab.press("tab")
+    for _ in 0..=tips {
+      if tab.count(css("[data-tip]:focus")) == 1 {
+        reached.add(tab.attribute(css(":focus"), "data-tip") else panic("it has a tip"))
+      }
+
+      if tab.count(css("svg:focus-within")) == 0 { break }
+      tab.press("right")
+    }
+  }
+
+  expect reached.size == tips and tips >= 22
+}
