@@ -14,6 +14,9 @@
   .sill label { padding: 0 12px; border-radius: 15px; background: #1f2f2bcc; }
 }
 
+.arrows { display: none; position: absolute; top: 6px; left: 50%; translate: -50%; margin: 0; padding: 5px 12px; border-radius: 15px; background: #1f2f2bcc; font-size: 0.88rem; white-space: nowrap; }
+.glass:has(:focus-visible) + .arrows { display: block; }
+
 .street {
   display: block;
   width: 100%;
@@ -26,6 +29,9 @@
   stroke-linecap: round;
   stroke-linejoin: round;
 }
+
+.street:focus-visible, .street :focus-visible { outline: 3px solid var(--blue-ink); outline-offset: -3px; }
+:is(.street, .street *):focus:not(:focus-visible) { outline: none; }
 
 .street text {
   font: bold 12px var(--serif);

@@ -1,4 +1,5 @@
 // Bridge Street, as it's seen across the river from the office window.
+import widgets/list_keys
 import ../story/people { Person }
 import ../story/scenery { Look, Plot }
 import ./backdrop { Backdrop }
@@ -36,6 +37,12 @@ pub view Street(looks: List<Look>, earlier: List<Look>, people: List<Person>, ye
     preserveAspectRatio="xMidYMax slice"
     role="group"
     aria-label="Bridge Street"
+    tabindex="0"
+    on.keydown={
+      if event.alt or event.ctrl or event.meta { return }
+      look_along(list_keys.move_for(event.key, :row) else return)
+      event.prevent_default()
+    }
   >
     <Backdrop/>
     for look in looks {
@@ -48,13 +55,25 @@ pub view Street(looks: List<Look>, earlier: List<Look>, people: List<Person>, ye
         role="img"
         aria-label={look.description}
         data-tip={look.description}
+        tabindex="-1"
         transform="translate({extent(look.plot).0} {ground})"
       >
         <Building look={look}/>
       </g>
     }
-    for person in people { <Walker person={person} year={year}/> }
+    // The arrow keys take them in this order, which is from left to right.
+    for person in people.sorted_by(it => Int(it)) { <Walker person={person} year={year}/> }
   </svg>
+}
+
+// Moves the focus to another building or person, whose tooltip then shows.
+fn look_along(move: list_keys.Move) {
+  // A bare plot has nothing drawn in it.
+  selector = ".street [data-tip]:has(*)"
+  sights = Window.find(selector, "data-tip")
+  current = sights.find_where(((_, is_focused)) => is_focused)
+  next = list_keys.item_after(move, current, sights.size, :wrap, _ => true) else return
+  Window.focus_match(selector, next)
 }
 
 view Whiteout(plot: Plot) {

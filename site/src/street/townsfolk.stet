@@ -14,6 +14,7 @@ pub view Walker(person: Person, year: Int) {
     role="img"
     aria-label={person.full_name()}
     data-tip="{person.full_name()}, born {person.born}"
+    tabindex="-1"
     transform="translate({70 + place * spacing} {288 + place % 3 * 4}) scale({size})"
     stroke-width="1.2"
   >

@@ -42,6 +42,7 @@ pub view OfficeWindow() {
         year={@year}
       />
     </div>
+    <p class="arrows">"Press ← or → to look along the street"</p>
     <div class="sill">
       <label class="years">
         <span>"Bridge Street in "<b>"{@year}"</b></span>

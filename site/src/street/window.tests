@@ -61,6 +61,13 @@ test "the keyboard can find out who is in the street" {
   tab.press("end")
   wait(1s)
   expect tab.texts(role(:tooltip)) == ["Josie Baptiste, born 1960"]
+
+  // In 1929 the hills are bare, so there's nothing there to stop at.
+  tab.type("Year", "1929")
+  tab.press("shift+tab")
+  tab.press("right")
+  wait(1s)
+  expect tab.texts(role(:tooltip)) == ["The station, with a train in"]
 }
 
 test "Tab and the arrows reach every tooltip on the page" {
