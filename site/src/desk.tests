@@ -72,12 +72,16 @@ test "two tabs share one register, and a reload leaves it wet" {
   expect tab.count(css(".mark-dry_patch")) == 2 and entries(other) == entries(tab)
 }
 
-test "a saved game that can't be read is a new game" {
+test "a saved game that can't be read is a new game, and the player is told until they move" {
   tab = open_office()
   found = entries(tab)
+  expect tab.count(css(".unread")) == 0
   tab.store(:local, "withy-cross", `{"moves": ["burn_it"]}`)
   tab.reload()
-  expect entries(tab) == found
+  expect entries(tab) == found and tab.count(css(".unread")) == 1
+  correct(tab, "darts final", "stays at the mill")
+  expect tab.count(css(".unread")) == 0
+  expect tab.stored(:local, "withy-cross.unread") == `{"moves": ["burn_it"]}`
 }
 
 test "what's kept wet in one tab is kept wet in the other, and after a reload" {
