@@ -84,6 +84,21 @@ test "a saved game that can't be read is a new game, and the player is told unti
   expect tab.stored(:local, "withy-cross.unread") == `{"moves": ["burn_it"]}`
 }
 
+test "however a saved game is spoiled, its dry correction shows or the player is told" {
+  set_time_limit(120s)
+  monday = `{"moves":[{"paint":"train_caught"},"let_dry"`
+  var spoiled = [`]}`, `],"new":1}`, `,"new"]}`, `,{"paint":"new"}]}`].map(end => "{monday}{end}")
+  for size in 1..monday.size by 10 { spoiled.push(monday.first_bytes(size)) }
+
+  tab = open_office()
+  for text in spoiled {
+    tab.store(:local, "withy-cross", text)
+    tab.reload()
+    is_lost = not tab.texts(css(".mark-dry_patch .date b")).has("1931")
+    expect (text, tab.is_visible(css(".unread"))) == (text, is_lost)
+  }
+}
+
 test "what's kept wet in one tab is kept wet in the other, and after a reload" {
   (tab, other) = (open_office(), open_office())
   tab.click("Paint it in")
