@@ -27,6 +27,11 @@ view Page() {
       <p class="today"><span class="wide-only">"Withy Cross Records Office · "</span>{@today}</p>
       <button class="link" on.click={desk.reread_letter(true)}>"How it works"</button>
     </header>
+    if desk.is_save_unreadable {
+      <p class="refusal unread" role="alert">
+        "Your saved game couldn’t be read, so this is a new one. Your first move will replace it."
+      </p>
+    }
     <main>
       <OfficeWindow/>
       <Counter/>

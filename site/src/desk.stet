@@ -16,6 +16,7 @@ const seconds_per_plea = 15
 
 live saved = storage.slot("withy-cross", Saved())
 
+pub live is_save_unreadable = @saved.is_unreadable
 pub live moves = @saved.value.moves
 pub live game = week.replay(town.as_found(), @moves)
 pub live register = @game.register

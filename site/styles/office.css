@@ -25,6 +25,8 @@ html, body { background: var(--wall); }
 .masthead button { color: var(--paper); font-size: 0.95rem; text-decoration: underline; }
 .masthead .today { margin: 0; color: var(--brass); font-size: 0.95rem; }
 
+.office > .unread { margin-bottom: 12px; }
+
 .window { position: relative; overflow: hidden; border: 6px solid var(--wood); border-radius: 6px; background: var(--wood); }
 
 @media (min-width: 900px) {
