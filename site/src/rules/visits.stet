@@ -31,7 +31,13 @@ pub fn caller(visits: [Visit], day: Weekday, history: [Event?]) -> Visit? {
 
 // A correction can take the visitor away from the counter altogether. If it takes only their reason
 // for coming, they came on another of the day's `visits`, or not at all.
-pub fn Visit.outcome(self, visits: [Visit], life: Life, morning: [Event?], evening: [Event?]) -> Outcome {
+pub fn Visit.outcome(
+  self,
+  visits: [Visit],
+  life: Life,
+  morning: [Event?],
+  evening: [Event?],
+) -> Outcome {
   // Nobody goes on asking for a reason that has been painted out.
   claim if result is :disappointed(remembered) {
     remembered.person == @person and every cause in remembered.causes { cause.holds(evening) }
