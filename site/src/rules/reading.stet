@@ -2,7 +2,7 @@
 import ../story/events { Event }
 import ./dates { Date }
 import ./history { Cause, Wording, original }
-import ./register { Register }
+import ./register { Patch, Register, will_take }
 
 pub type Mark =
   | plain
@@ -34,6 +34,13 @@ pub fn rows(register: Register) -> List<Row> {
 
   claim every row in result {
     (row.mark == :dry_patch) == any dry in register.dried { dry.at == row.at }
+  }
+
+  // The page offers other wordings only where it sees this mark, so none that would take is hidden.
+  claim every row in result {
+    every event: Event {
+      if will_take(register, Patch { at: row.at, event }) { row.mark == :correctable }
+    }
   }
 
   var all = List<Row>()

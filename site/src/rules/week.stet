@@ -202,6 +202,12 @@ pub fn replay(found: Register, moves: [Move]) -> Week {
     every patch in so_far.register.dried { result.register.dried.has(patch) }
   }
 
+  // Sunday's account loses no day of the diary, and no history that was wiped off.
+  claim every Week.play(so_far, _) returned _ {
+    so_far.diary.all(day => result.diary.has(day))
+      and so_far.wiped.all(history => result.wiped.has(history))
+  }
+
   // However many moves are made, no more than one correction dries in a day.
   claim result.register.dried.size - found.dried.size <= result.diary.size <= Int(result.today) + 1
 
