@@ -9,7 +9,7 @@ The town has sixteen people and 566 possible histories. It's a page of HTML and 
 - **Paint it in** writes what the visitor asks for. You can paint any entry that's marked *correct* instead, and there's often a kinder way. Open an entry to follow its causes back, or read Miss Quill's note.
 - **Hear the queue** while the fluid is wet. It dries by itself in 30 seconds, plus 15 for each person who comes. The clock stops if you tick **Keep it wet**, or look at another tab, and starts over on a reload.
 - **Wipe it off** as often as you like. One correction a day may **set**.
-- The slider on the window shows the street in any year since 1929.
+- The slider on the window shows the street in any year since 1929. To learn who or what is there, point at it, or Tab to the street and use the arrow keys.
 - On Sunday you see what only you remember, and may begin again. The game is saved in your browser.
 
 To run it, with Node 22.15 or later:
@@ -32,21 +32,22 @@ These are proved for any book of entries, and not just this town's. The page mak
 | Wiping is exact | Painting and then wiping leaves the register identical, and the day still open. | `wiping_restores_everything`, `Week.play` |
 | Dry is permanent | No move, or list of moves, takes a dry correction out of the register, or hides it under a wet one. Adding a move to a saved game leaves the earlier ones as they were. | `Register`, `Week.play`, `replay`, `Saved` |
 | One a day | No more than one correction dries in a day, and no day ends with one wet. | `Week`, `Week.play`, `replay` |
-| The ledger is complete | Before they're filtered, its rows are every line in order. Just the changed ones are marked wet, and just the dry ones dry. A line's other wordings include every one that would take. | `rows`, `Register.alternatives` |
+| The ledger is complete | Before they're filtered, its rows are every line in order. Just the changed ones are marked wet, and just the dry ones dry. Every correction that would take is among its line's other wordings, and that line is marked *correct*. | `rows`, `Register.alternatives` |
+| Visitors forget | A visitor who's still asking at the end of the day has a reason that holds in the history that dried. | `Visit.outcome` |
 
-Two rules could disagree, if a new correction took away the cause of a dry one. Then the fluid won't take, and the page says which entry is in the way. It's the corrected entry that is permanent: what followed from it can still be changed by another correction. It's proved that the register refuses a correction only for that reason, or because another is wet, the line is dry or says so already, or the wording couldn't follow from what came before, and that the reason it gives is true. Lines with the same date count in the order that they're written.
+Two rules could disagree, if a new correction took away the cause of a dry one. Then the fluid won't take, and the page says which entry is in the way. It's the corrected entry that is permanent: what followed from it can still be changed by another correction. It's proved that the register refuses a correction only for that reason, or because another is wet, the line is dry or says so already, or the wording couldn't follow from what came before, and that the reason it gives is true. Lines with the same date count in the order that they're written, which is only tested.
 
-For the whole page, it's proved in app.stet that **Begin again** does nothing unless you confirm it, and that nothing writes to the browser's storage except `play`, `keep_wet` and `begin_again` in desk.stet.
+For the whole page, it's proved in app.stet that **Begin again** does nothing unless you confirm it, and that nothing writes to the browser's storage except `play`, `keep_wet` and `begin_again` in desk.stet. story/cast.stet proves that the people it puts in the street have been born by that year.
 
 ### Where the proofs stop
 
 These are only tested:
 
-- **Saving.** That those three functions, of one line each, save what they should, and that the page replays all of it. A saved game that can't be read starts a new one. If two tabs save within a few milliseconds, the browser may lose one of the moves.
+- **Saving.** That those three functions, of one line each, save what they should, that **Begin again** forgets only the week that it asked about, and that the page replays all that's saved. If a saved game can't be read, the page says so and starts a new one. The browser can lose a move, even a dry correction, if two tabs save within a few milliseconds, or if it's killed within about a minute of that move.
 - **Old games under a new story.** The proofs are about one book, and a saved game is replayed through today's, which skips a move that it refuses. So story/first_edition.tests keeps the causes as they were published, and story/old_saves.tests checks that every week that could be played on them still leaves the same events and dry corrections. You can reword the story, or add lines, but that test fails if an edit would change a saved town. It doesn't cover events that are added later, so freeze a second edition when you publish some.
 - **All that the page shows,** including that it gives the rules the right two histories and the chosen event, and the clock, and two tabs at once. promises.tests paints each of Monday's 14 possible corrections, reads back the register and the queue, and wipes it off.
-- **The people and the street.** Which memories they choose, whether they're alive or away, who visits, the ending's totals, and how the street looks.
-- **That the story holds together.** An entry is on the record of everyone whom it names. In all 566 histories, nothing happens to someone who's unborn or dead, and each visitor is alive and has something to ask. Whether the prose makes sense in every one of them isn't checked.
+- **The people and the street.** Which memories they choose, whether they're alive or away, who visits and what they say, the ending's totals, and how the street looks.
+- **That the story holds together.** An entry is on the record of everyone whom it names. In all 566 histories, nothing happens to someone who's unborn or dead, and each visitor is alive and has something to ask. Each entry that a correction rewrites gives a reason that changed with it. Whether the prose makes sense in every one of them isn't checked.
 
 It isn't proved that the page never panics. That each event has a wording, that each person has a life, and that Miss Quill's own correction takes are checked as it runs, and tested.
 
@@ -59,7 +60,7 @@ It isn't proved that the page never panics. That each event has a wording, that 
 | desk.stet | The game's state, which is saved as a list of moves and replayed through the rules |
 | street/, counter/, ledger/, ending/ | The views, whose styles are in site/styles |
 
-The page uses Stet's look, tabs, dialogs, tooltips and icons. It leaves these parts:
+The page uses Stet's look, tabs, dialogs, tooltips, list keys and icons. It leaves these parts:
 
 - **data_table:** the register is a list of sentences that open in place, and must stay in order of date.
 - **diff_view:** a changed entry is replaced whole, on a dab of fluid, so marking words would mislead.
