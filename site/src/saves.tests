@@ -1,0 +1,42 @@
+// What's left of a game after a crash. test/crashes.mjs kills a real browser.
+import test_tabs { BrowserTab, css, open_blank_tab }
+import ./steps { entries, open_office }
+
+with test_tabs
+
+// Another browser, which has only what Stet keeps through a crash.
+fn after_a_crash(tab: BrowserTab, name: Str) -> BrowserTab {
+  reopened = open_blank_tab(browser: name)
+  for key in tab.stored_keys(:unsent) { reopened.store(:unsent, key, tab.stored(:unsent, key)) }
+  reopened.visit("/")
+  reopened
+}
+
+fn game_in(tab: BrowserTab) -> List<List<Text>> {
+  shown = [".today", ".counter > footer button", ".countdown label:has(:checked)", ".remembered"]
+  shown.map(selector => tab.texts(css(selector))) + [entries(tab)]
+}
+
+test "a crash after any press in a week, or in the next, loses nothing" {
+  set_time_limit(240s)
+  var presses: List<Text> = [
+    "Paint it in",
+    "Keep it wet",
+    "Wipe it off",
+    "Paint it in",
+    "Keep it wet",
+    "Let it set",
+    "Lock up for the night",
+  ]
+  for _ in 0..5 { presses += ["Say it can’t be done", "Lock up for the night"] }
+  presses += ["Begin again", "Forget it all", "Paint it in"]
+
+  tab = open_office()
+  for at, label in presses {
+    tab.click(label)
+    reopened = after_a_crash(tab, "crash {at}")
+    if reopened.is_visible("Open the counter") { reopened.click("Open the counter") }
+    expect (label, game_in(reopened)) == (label, game_in(tab))
+    reopened.close()
+  }
+}
