@@ -11,6 +11,13 @@ async function crash(browser) {
   return browser.open()
 }
 
+// Saves Monday's correction as an older page did.
+async function save_older_game(browser) {
+  const game = `{"moves":[{"paint":"train_held"},"let_dry","go_home"]}`
+  const tab = await browser.open("/blank")
+  await tab.evaluate(`localStorage.setItem("withy-cross", '${game}')`)
+}
+
 await test("Monday's and Tuesday's dry corrections outlast a crash", async browser => {
   let tab = await browser.open()
   await tab.press("Open the counter", "Paint it in", "Let it set", "Lock up for the night")
@@ -29,4 +36,37 @@ await test("a correction that's kept wet is still kept wet after a crash", async
   await tab.shows(".countdown label:has(:checked)", ["Keep it wet"])
   await sleep(2000)
   await tab.shows("[role=timer]", ["Dries in 2:00"])
+})
+
+await test("an older page's game outlasts a crash as soon as it has been opened", async browser => {
+  await save_older_game(browser)
+  await (await browser.open()).shows(dry_years, ["1929", "1931"])
+  await (await crash(browser)).shows(dry_years, ["1929", "1931"])
+})
+
+// Each crash brings back the older page's save, which was removed too lately to be off the disk.
+await test("an older page's game doesn't replace what has been played since", async browser => {
+  await save_older_game(browser)
+  await browser.quit()
+  let tab = await browser.open()
+  await tab.press("Paint it in", "Let it set", "Lock up for the night")
+  tab = await crash(browser)
+  await tab.shows(dry_years, ["1929", "1931", "1958"])
+
+  for (let day = 0; day < 4; day++) {
+    await tab.press("Say it can’t be done", "Lock up for the night")
+  }
+
+  await tab.press("Begin again", "Forget it all")
+  tab = await crash(browser)
+  await tab.shows(".letter h2", ["To the new clerk"])
+  await tab.shows(dry_years, ["1929"])
+})
+
+await test("the game can be played in a browser that refuses all storage", async browser => {
+  const tab = await browser.open("/", `for (const name of ["localStorage", "indexedDB"]) {
+    Object.defineProperty(window, name, { get() { throw new DOMException("", "SecurityError") } })
+  }`)
+  await tab.press("Open the counter", "Paint it in", "Let it set", "Lock up for the night")
+  await tab.shows(dry_years, ["1929", "1931"])
 })

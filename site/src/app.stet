@@ -5,6 +5,7 @@ import ./counter/letter { Letter }
 import ./desk
 import ./ending/remembered { Remembered }
 import ./ledger/ledger { Ledger }
+import ./older_saves
 import ./rules/week { Weekday }
 import ./street/window { OfficeWindow }
 
@@ -12,7 +13,9 @@ import ./street/window { OfficeWindow }
 claim before desk.begin_again(_) { dialog.confirm returned true }
 
 // Nothing else touches what's saved, so no handler can go around that question.
-claim never uses Storage except [Storage.get, desk.play, desk.keep_wet, desk.begin_again]
+claim never uses Storage except [
+  Storage.get, desk.play, desk.keep_wet, desk.begin_again, older_saves.carry_over,
+]
 
 live today = if desk.phase == :over {
   "Sunday"

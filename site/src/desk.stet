@@ -1,5 +1,7 @@
 // The state of the game: the moves that have been made, and how far the fluid has dried.
+import json
 import storage
+import ./older_saves
 import ./rules/lives
 import ./rules/register { Refusal }
 import ./rules/saving { Saved }
@@ -14,9 +16,17 @@ import ./story/visitors
 const least_drying_seconds = 30
 const seconds_per_plea = 15
 
-live saved = storage.slot("withy-cross", Saved())
+const game_key = "withy-cross"
+const kept_wet_key = "withy-cross-kept-wet"
 
-pub live is_save_unreadable = @saved.is_unreadable
+// An older page's game, if the browser wouldn't let it be carried over. Play goes on from there.
+var stranded_text: Text? = none
+live stranded = if @stranded_text is some(text) { json.try_decode<Saved>(text) } else { some(Saved()) }
+
+// Only the area :unsent outlasts a crash.
+live saved = storage.slot(game_key, @stranded else Saved(), area: :unsent)
+
+pub live is_save_unreadable = @saved.is_unreadable or (@saved.found is none and @stranded is none)
 pub live moves = @saved.value.moves
 pub live game = week.replay(town.as_found(), @moves)
 pub live register = @game.register
@@ -33,13 +43,18 @@ live first_concerned = @register.wet.map(wet => cast.concerned(wet.patch.event))
 pub live turn = @moves.size
 
 // This is saved, so that a reload or another tab can't dry what the player is keeping wet.
-live kept_wet = storage.slot("withy-cross-kept-wet", false)
+live kept_wet = storage.slot(kept_wet_key, false, area: :unsent)
 pub live is_kept_wet = @kept_wet.value
 
 pub var is_rereading_letter = false
 var seconds_dried = 0
 pub live drying_seconds = least_drying_seconds + seconds_per_plea * @pleas.size
 pub live seconds_left = @drying_seconds - @seconds_dried
+
+task load {
+  @stranded_text = older_saves.carry_over(game_key)
+  if older_saves.carry_over(kept_wet_key) == "true" { keep_wet(true) }
+}
 
 task dry_slowly {
   run while @phase == :wet
@@ -66,6 +81,12 @@ pub fn play(move: Move) { @saved.change(it => it.add(move)) }
 // Forgets the game that has these moves. Another tab may have begun a newer one, which is kept.
 pub fn begin_again(finished: [Move]) {
   @saved.change(it => if it.moves == finished { it = Saved() })
+  if not @moves.is_empty() { return }
+
+  // No copy is left to come back. A browser that won't save may still let one be removed.
+  @stranded_text = none
+  _ = Storage.set(:local, game_key, none)
+  if @saved.has_failed { _ = Storage.set(:unsent, game_key, none) }
 }
 
 // Returns why the fluid wouldn't take, or none if it did.

@@ -1,4 +1,4 @@
-import test_tabs { BrowserTab, css, role, wait }
+import test_tabs { BrowserTab, TabStorageArea, css, role, wait }
 import ./steps { correct, entries, grant, open_entry, open_office, refuse, set_and_go_home, years }
 
 with test_tabs
@@ -76,23 +76,25 @@ test "a saved game that can't be read is a new game, and the player is told unti
   tab = open_office()
   found = entries(tab)
   expect tab.count(css(".unread")) == 0
-  tab.store(:local, "withy-cross", `{"moves": ["burn_it"]}`)
+  tab.store(:unsent, "withy-cross", `{"moves": ["burn_it"]}`)
   tab.reload()
   expect entries(tab) == found and tab.count(css(".unread")) == 1
   correct(tab, "darts final", "stays at the mill")
   expect tab.count(css(".unread")) == 0
-  expect tab.stored(:local, "withy-cross.unread") == `{"moves": ["burn_it"]}`
+  expect tab.stored(:unsent, "withy-cross.unread") == `{"moves": ["burn_it"]}`
 }
 
 test "however a saved game is spoiled, its dry correction shows or the player is told" {
   set_time_limit(120s)
+  area = each(TabStorageArea.local, TabStorageArea.unsent)
   monday = `{"moves":[{"paint":"train_caught"},"let_dry"`
   var spoiled = [`]}`, `],"new":1}`, `,"new"]}`, `,{"paint":"new"}]}`].map(end => "{monday}{end}")
   for size in 1..monday.size by 10 { spoiled.push(monday.first_bytes(size)) }
 
   tab = open_office()
   for text in spoiled {
-    tab.store(:local, "withy-cross", text)
+    tab.store(:unsent, "withy-cross", none)
+    tab.store(area, "withy-cross", text)
     tab.reload()
     is_lost = not tab.texts(css(".mark-dry_patch .date b")).has("1931")
     expect (text, tab.is_visible(css(".unread"))) == (text, is_lost)
@@ -115,7 +117,7 @@ test "the game can be played in a browser that won't save it" {
   expect tab.is_visible("has forgotten asking")
 }
 
-fn saved_text(tab: BrowserTab) -> Text? { tab.stored(:local, "withy-cross") }
+fn saved_text(tab: BrowserTab) -> Text? { tab.stored(:unsent, "withy-cross") }
 
 test "each move is saved after the others, and keeping the fluid wet leaves them alone" {
   tab = open_office()

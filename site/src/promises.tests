@@ -52,7 +52,7 @@ test "each of Monday's corrections shows its history and its whole queue, and wi
 fn save_from_another_tab(tab: BrowserTab, moves: [Move]) {
   var saved = Saved()
   for move in moves { saved.add(move) }
-  tab.store(:local, "withy-cross", json.encode(saved))
+  tab.store(:unsent, "withy-cross", json.encode(saved))
 }
 
 fn load(tab: BrowserTab, moves: [Move]) {
@@ -61,7 +61,7 @@ fn load(tab: BrowserTab, moves: [Move]) {
 }
 
 fn saved_moves(tab: BrowserTab) -> List<Move> {
-  json.decode<Saved>(tab.stored(:local, "withy-cross") else panic("nothing is saved")).moves
+  json.decode<Saved>(tab.stored(:unsent, "withy-cross") else panic("nothing is saved")).moves
 }
 
 const monday: List<Move> = [:paint(:edith_steps_in), :let_dry, :go_home]
@@ -95,7 +95,7 @@ test "one tab's clock doesn't dry the correction that another has just painted i
   wait(72.5s)
   expect tab.is_visible("Dries in 0:03")
   other.store(
-    :local,
+    :unsent,
     "withy-cross",
     `{"moves":[{"paint":"frank_stays"},"wipe",{"paint":"petition_arrives"}]}`,
   )

@@ -1,14 +1,14 @@
 // What's left of a game after a crash. test/crashes.mjs kills a real browser.
-import test_tabs { BrowserTab, css, open_blank_tab }
+import test_tabs { BrowserTab, css, open_tab }
 import ./steps { entries, open_office }
 
 with test_tabs
 
 // Another browser, which has only what Stet keeps through a crash.
 fn after_a_crash(tab: BrowserTab, name: Str) -> BrowserTab {
-  reopened = open_blank_tab(browser: name)
+  reopened = open_tab("/", browser: name)
   for key in tab.stored_keys(:unsent) { reopened.store(:unsent, key, tab.stored(:unsent, key)) }
-  reopened.visit("/")
+  reopened.reload()
   reopened
 }
 

@@ -11,6 +11,8 @@ pub fn open_entry(tab: BrowserTab, words: Str) { tab.click(css(".entry > button"
 
 pub fn years(tab: BrowserTab) -> List<Text> { tab.texts(css(".entry .date b")) }
 
+pub fn dry_years(tab: BrowserTab) -> List<Text> { tab.texts(css(".mark-dry_patch .date b")) }
+
 pub fn entries(tab: BrowserTab) -> List<Text> { tab.texts(css(".entry .words")) }
 
 // Paints over the entry that has some words, with the wording that has some others.

@@ -1,0 +1,72 @@
+import test_tabs { BrowserTab, css, open_blank_tab, role, wait }
+import ./steps { dry_years }
+
+with test_tabs
+
+const monday = `{"moves":[{"paint":"train_held"},"let_dry","go_home"]}`
+
+fn open_older(game: Str, is_full: Bool = false, is_kept_wet: Bool = false) -> BrowserTab {
+  tab = open_blank_tab()
+  tab.store(:local, "withy-cross", game)
+  tab.store(:local, "withy-cross-kept-wet", "{is_kept_wet}")
+  tab.set_storage_full(is_full)
+  tab.visit("/")
+  tab
+}
+
+// By the keyboard, since the notice of a failed save may cover a button.
+fn press(tab: BrowserTab, labels: [Str]) {
+  for label in labels { tab.press_in(label, "enter") }
+}
+
+test "an older page's game carries over, and stays forgotten once it's begun again" {
+  set_time_limit(120s)
+  tab = open_older(monday, is_full: each(false, true))
+  expect tab.has_text(css(".today"), "Tuesday") and dry_years(tab) == ["1929", "1931"]
+  tab.reload()
+  expect dry_years(tab) == ["1929", "1931"]
+  tab.set_storage_full(each(false, true))
+  for _ in 0..5 {
+    press(tab, ["Say it can’t be done", "Lock up for the night"])
+  }
+
+  press(tab, ["Begin again", "Forget it all"])
+  expect tab.has_text(css(".today"), "Monday") and dry_years(tab) == ["1929"]
+  tab.reload()
+  expect tab.has_text(css(".today"), "Monday") and dry_years(tab) == ["1929"]
+  expect tab.stored(:local, "withy-cross") is none
+}
+
+test "a correction that an older page kept wet is still kept wet, until the box is unticked" {
+  game = `{"moves":[{"paint":"train_caught"}]}`
+  tab = open_older(game, is_full: each(false, true), is_kept_wet: true)
+  wait(3s)
+  expect tab.is_checked("Keep it wet") and tab.texts(role(:timer)) == ["Dries in 2:00"]
+  tab.set_storage_full(false)
+  tab.press_in("Keep it wet", "space")
+  tab.reload()
+  expect not tab.is_checked("Keep it wet")
+}
+
+test "Sunday remembers those whom an older page's player only glimpsed" {
+  day = `"close_counter","go_home"`
+  tab = open_older(`{"moves":[{"paint":"billet_at_inn"},"wipe",` + "{day},".repeat(5) + day + "]}")
+  expect tab.texts(css(".remembered h3"))
+    == ["Tomasz Wolny", "Peter Ash", "Robin Ash"].map(name => "{name} was here, for a little while")
+}
+
+test "an older page's game that can't be read gets its notice, until the player moves" {
+  tab = open_older(`{"moves": ["burn_it"]}`, is_full: each(false, true))
+  tab.reload()
+  expect tab.is_visible(css(".unread"))
+  press(tab, ["Open the counter", "Paint it in"])
+  expect tab.count(css(".unread")) == 0
+}
+
+test "what an older page saves later never replaces this page's game, even an unreadable one" {
+  tab = open_older(monday)
+  tab.store(:unsent, "withy-cross", each(`{"moves":[]}`, "spoiled"))
+  tab.store(:local, "withy-cross", monday)
+  tab.reload()
+  expect tab.has_text(css(".today"), "Monday") and dry_years(tab) == ["1929"]
+}
