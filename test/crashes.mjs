@@ -5,10 +5,10 @@ import { test } from "./chromium.mjs"
 
 const dry_years = ".mark-dry_patch .date b"
 
-async function crash(browser) {
+async function crash(browser, first_script) {
   await sleep(2000)
   await browser.kill()
-  return browser.open()
+  return browser.open("/", first_script)
 }
 
 // Saves Monday's correction as an older page did.
@@ -61,6 +61,22 @@ await test("an older page's game doesn't replace what has been played since", as
   tab = await crash(browser)
   await tab.shows(".letter h2", ["To the new clerk"])
   await tab.shows(dry_years, ["1929"])
+})
+
+await test("a forgotten week isn't shown after a crash, even for a moment", async browser => {
+  let tab = await browser.open()
+  await tab.press("Open the counter")
+  for (let day = 0; day < 6; day++) {
+    await tab.press("Say it can’t be done", "Lock up for the night")
+  }
+
+  await browser.quit()
+  tab = await browser.open()
+  await tab.press("Begin again", "Forget it all")
+  tab = await crash(browser, `days = new Set()
+    new MutationObserver(() => days.add(document.querySelector(".today")?.textContent))
+      .observe(document, { subtree: true, childList: true, characterData: true })`)
+  await tab.expect("[...days].filter(Boolean)", ["Withy Cross Records Office · Monday, day 1 of 6"])
 })
 
 await test("the game can be played in a browser that refuses all storage", async browser => {
