@@ -86,3 +86,9 @@ await test("the game can be played in a browser that refuses all storage", async
   await tab.press("Open the counter", "Paint it in", "Let it set", "Lock up for the night")
   await tab.shows(dry_years, ["1929", "1931"])
 })
+
+await test("the game can be played in a browser whose disk never answers", async browser => {
+  const tab = await browser.open("/", "indexedDB.open = () => new EventTarget()")
+  await tab.press("Open the counter", "Paint it in", "Let it set")
+  await tab.shows(dry_years, ["1929", "1931"])
+})

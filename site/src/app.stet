@@ -14,7 +14,12 @@ claim before desk.begin_again(_) { dialog.confirm returned true }
 
 // Nothing else touches what's saved, so no handler can go around that question.
 claim never uses Storage except [
-  Storage.get, desk.play, desk.keep_wet, desk.begin_again, older_saves.carry_over,
+  Storage.get,
+  Storage.get_file,
+  desk.play,
+  desk.keep_wet,
+  desk.begin_again,
+  older_saves.carry_over,
 ]
 
 live today = if desk.phase == :over {
@@ -24,6 +29,8 @@ live today = if desk.phase == :over {
 }
 
 view Page() {
+  if not desk.is_loaded { return }
+
   <div class="office light">
     <header class="masthead">
       <h1>"Before the Correction Dries"</h1>

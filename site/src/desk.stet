@@ -21,11 +21,16 @@ const kept_wet_key = "withy-cross-kept-wet"
 
 // An older page's game, if the browser wouldn't let it be carried over. Play goes on from there.
 var stranded_text: Text? = none
-live stranded = if @stranded_text is some(text) { json.try_decode<Saved>(text) } else { some(Saved()) }
+
+live stranded: Saved? = match @stranded_text {
+  some(text) => json.try_decode<Saved>(text)
+  none => Saved()
+}
 
 // Only the area :unsent outlasts a crash.
 live saved = storage.slot(game_key, @stranded else Saved(), area: :unsent)
 
+pub var is_loaded = false
 pub live is_save_unreadable = @saved.is_unreadable or (@saved.found is none and @stranded is none)
 pub live moves = @saved.value.moves
 pub live game = week.replay(town.as_found(), @moves)
@@ -52,12 +57,17 @@ pub live drying_seconds = least_drying_seconds + seconds_per_plea * @pleas.size
 pub live seconds_left = @drying_seconds - @seconds_dried
 
 task load {
+  // What a crash took is put back from the disk as the page opens, and a later read of the disk
+  // waits its turn behind that. A disk that never answers mustn't stop the game.
+  await race(() => { _ = await Storage.get_file(game_key) }, () => await sleep(5s))
+
   @stranded_text = older_saves.carry_over(game_key)
   if older_saves.carry_over(kept_wet_key) == "true" { keep_wet(true) }
+  @is_loaded = true
 }
 
 task dry_slowly {
-  run while @phase == :wet
+  run while @is_loaded and @phase == :wet
   restart on @turn
 
   @seconds_dried = 0

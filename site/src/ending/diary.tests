@@ -63,6 +63,7 @@ test "beginning again asks first, and then forgets everything" {
 }
 
 test "a question that was left open on Sunday doesn't forget the week that another tab has begun" {
+  set_time_limit(120s)
   (tab, other) = (open_office(), open_office())
   refuse(tab, days: 6)
   tab.click("Begin again")
