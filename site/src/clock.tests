@@ -1,4 +1,5 @@
-import test_tabs { BrowserTab, role, wait }
+import random
+import test_tabs { BrowserTab, css, open_tab, role, wait }
 import ./steps { dry_years, open_office }
 
 with test_tabs
@@ -41,4 +42,94 @@ test "once the window that painted is closed, the other's clock stands until it'
   expect clocks([b]) == ["Dries in 0:01"]
   wait(1s)
   expect dry_years(b) == ["1929", "1931"]
+}
+
+// Two windows that paint at the same instant can leave this: as many moves, but another correction.
+test "time that was counted against one correction doesn't dry the one that takes its place" {
+  set_time_limit(120s)
+  (a, b) = (open_office(), open_office())
+  b.click("Paint it in")
+  wait(80s)
+  a.click("Next, please")
+  a.store(:unsent, "withy-cross", `{"moves":[{"paint":"frank_stays"}]}`)
+  wait(2s)
+  expect clocks([a, b]) == ["Dries in 1:13", "Dries in 1:15"]
+}
+
+// What a player might do in a window, and whether that's using it.
+table Step    | is_use: Bool {
+  click       | true
+  tap         | true
+  press_a_key | true
+  reload      | true
+  open_afresh | true
+  read_letter | true
+  keep_wet    | true
+  point       | false
+  scroll      | false
+  hide        | false
+  close       | false
+}
+
+data Model { tab: BrowserTab, seconds_left: Int = 120, is_closed: Bool = false }
+
+test "whatever is done in three windows, only the clock of the one last used runs" {
+  set_time_limit(240s)
+  var rng = random.new(each(0..4))
+  var steps = Step.all[..] + Step.all
+  rng.shuffle(edit steps)
+
+  var windows = List.filled_by(3, _ => Model { tab: open_office() })
+  var last_used = 0
+  windows[last_used].tab.click("Paint it in")
+  for step in steps {
+    var at = rng.below(windows.size)
+    while windows[at].is_closed and step != :open_afresh { at = rng.below(windows.size) }
+    take_step(edit windows[at], step)
+    if step.is_use { last_used = at }
+    wait(2s)
+
+    is_stopped = step == :keep_wet or (at == last_used and step is :read_letter | :hide)
+    if not is_stopped { windows[last_used].seconds_left -= 2 }
+    finish_step(windows[at].tab, step)
+    for model in windows.filter(it => not it.is_closed) {
+      left = model.seconds_left
+      expect (step, clocks([model.tab]))
+        == (step, ["Dries in {left / 60}:{(left % 60).zero_pad(2)}"])
+    }
+  }
+}
+
+fn take_step(edit model: Model, step: Step) {
+  match step {
+    :click => model.tab.click(css("h1"))
+    :tap => model.tab.tap(css("h1"))
+    :press_a_key => model.tab.press("shift")
+    :reload => {
+      model.tab.reload()
+      model.seconds_left = 120
+    }
+    :open_afresh => {
+      if not model.is_closed { model.tab.close() }
+      model = Model { tab: open_tab("/") }
+    }
+    :read_letter => model.tab.click("How it works")
+    :keep_wet => model.tab.click("Keep it wet")
+    :point => model.tab.hover("Let it set")
+    :scroll => model.tab.scroll_by(css("h1"), 0.0, 40.0)
+    :hide => model.tab.hide()
+    :close => {
+      model.tab.close()
+      model.is_closed = true
+    }
+  }
+}
+
+fn finish_step(tab: BrowserTab, step: Step) {
+  match step {
+    :read_letter => tab.click("Back to work")
+    :keep_wet => tab.click("Keep it wet")
+    :hide => tab.show()
+    else => {}
+  }
 }
