@@ -1,6 +1,7 @@
 // The state of the game: the moves that have been made, and how far the fluid has dried.
 import json
 import storage
+import ./last_used
 import ./older_saves
 import ./rules/lives
 import ./rules/register { Refusal }
@@ -68,14 +69,14 @@ task load {
 
 task dry_slowly {
   run while @is_loaded and @phase == :wet
-  restart on @turn
+  restart on @moves
 
   @seconds_dried = 0
   while @seconds_left > 0 {
     await sleep(1s)
 
     // Nothing should become permanent while the player is looking elsewhere.
-    is_watching = Window.is_visible() and not @is_rereading_letter
+    is_watching = last_used.is_this_window and Window.is_visible() and not @is_rereading_letter
     if is_watching and not @is_kept_wet { @seconds_dried += 1 }
   }
 

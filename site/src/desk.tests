@@ -191,3 +191,14 @@ fn words_for(events: [Event]) -> List<Text> {
   found = town.as_found()
   events.map(event => found.wording(event).text)
 }
+
+test "in a browser that won't save, the fluid still dries by itself" {
+  set_time_limit(120s)
+  tab = open_office()
+  tab.set_storage_full(true)
+  tab.reload()
+  tab.click("Open the counter")
+  tab.click("Paint it in")
+  wait(120.5s)
+  expect tab.is_visible("has forgotten asking")
+}
