@@ -54,6 +54,38 @@ test "Ruth isn't in the street until the year that she's born" {
   expect shows(tab, "Ruth Sallow")
 }
 
+fn years_showing(tab: BrowserTab, label: Str, years: [Int]) -> List<Int> {
+  var found = List<Int>()
+  for year in years {
+    tab.type("Year", "{year}")
+    if shows(tab, label) { found.push(year) }
+  }
+
+  found
+}
+
+test "Frank isn't in the street while he's in prison" {
+  years = [1963, 1964, 1965, 1966, 1967]
+  tab = open_office()
+  expect years_showing(tab, "Frank Sallow", years) == [1963, 1967]
+  correct(tab, "The inquiry blames", "wiring")
+  expect years_showing(tab, "Frank Sallow", years) == years
+  tab.click("Show it as it was")
+  expect years_showing(tab, "Frank Sallow", years) == [1963, 1967]
+}
+
+test "June isn't in the street if her parents married in London, but still comes to plead" {
+  years = [1938, 1961, 1974]
+  tab = open_office()
+  correct(tab, "misses the 8.14", "holds the 8.14")
+  expect years_showing(tab, "June Finch", years) == []
+  tab.click("Show it as it was")
+  expect years_showing(tab, "June Finch", years) == years
+  expect tab.texts(css(".queue .name")) == ["Edith", "Walter", "June", "Clement", "Ruth", "Josie"]
+  tab.click(css(".queue [role=tab]", showing: "June"))
+  expect tab.is_visible("remembers both lives")
+}
+
 test "the keyboard can find out who is in the street" {
   tab = open_office()
   tab.focus("Year")
