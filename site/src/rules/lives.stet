@@ -12,11 +12,15 @@ pub type Version = old_ink | wet_fluid
 // grief. `leaves_them` is for a birth, a death or a move.
 pub data Memory { event: Event, joy: Int, text: Text, leaves_them: Whereabouts? }
 
+// Time out of town that has no entry for going or coming back, so it shows only in the street.
+pub data Absence { since: Event, back_in_year: Int? = none }
+
 pub data Life {
   person: Person,
   starts: Whereabouts = :in_town,
   // These are in order of date.
   memories: List<Memory>,
+  absences: List<Absence> = [],
   asks_to_keep: Text,
   asks_to_wipe: Text,
 }
@@ -40,6 +44,17 @@ pub fn Life.record(self, history: [Event?]) -> List<Memory> {
 
 pub fn Life.whereabouts(self, history: [Event?]) -> Whereabouts {
   @record(history).filter_map(item => item.leaves_them).last() else @starts
+}
+
+// Whether they're in town in a year, given the history up to then.
+pub fn Life.is_in_street(self, history: [Event?], year: Int) -> Bool {
+  is_absent = @absences.any(absence => absence.covers(history, year))
+  @person.born <= year and @whereabouts(history) == :in_town and not is_absent
+}
+
+fn Absence.covers(self, history: [Event?], year: Int) -> Bool {
+  is_back = @back_in_year is some(back) and year >= back
+  history.has(some(@since)) and not is_back
 }
 
 fn Life.joy(self, history: [Event?]) -> Int { @record(history).sum(item => item.joy) }

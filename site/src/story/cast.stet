@@ -32,7 +32,5 @@ pub fn in_town(history: [Event?], year: Int) -> List<Person> {
   // Nobody is seen before they're born, whether or not their birth is an entry.
   claim every person in result { person.born <= year }
 
-  everyone
-    .filter(life => life.person.born <= year and life.whereabouts(history) == :in_town)
-    .map(life => life.person)
+  everyone.filter(life => life.is_in_street(history, year)).map(life => life.person)
 }

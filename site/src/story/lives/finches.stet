@@ -1,4 +1,4 @@
-import ../../rules/lives { Life, memory }
+import ../../rules/lives { Absence, Life, memory }
 
 pub const edith = Life {
   person: :edith,
@@ -99,6 +99,7 @@ pub const june = Life {
     memory(:robin_born, 8, "I have a son. Robin. He has a loose tooth."),
     memory(:edith_widowed, -5, "I told Dad that the job would kill him. I do hate being right."),
   ],
+  absences: [Absence { since: :finches_wed_in_london }],
   asks_to_keep: "In my opinion it should be left alone to heal.",
   asks_to_wipe: "First, do no harm. There’s a rag by your elbow.",
 }

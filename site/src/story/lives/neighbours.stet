@@ -1,4 +1,4 @@
-import ../../rules/lives { Life, memory }
+import ../../rules/lives { Absence, Life, memory }
 
 pub const frank = Life {
   person: :frank,
@@ -22,6 +22,7 @@ pub const frank = Life {
     memory(:wiring_blamed, 5, "They said it in open court. It wasn’t me."),
     memory(:frank_weds_nora, 8, "Nora took me in when nobody would. I married her."),
   ],
+  absences: [Absence { since: :frank_blamed, back_in_year: 1967 }],
   asks_to_keep: "I could look folk in the eye, in this one. Leave it.",
   asks_to_wipe: "I know I’ve no right to ask anything of this town. I’m asking.",
 }
