@@ -64,6 +64,9 @@ task load {
 
   @stranded_text = older_saves.carry_over(game_key)
   if older_saves.carry_over(kept_wet_key) == "true" { keep_wet(true) }
+
+  // The slot would hear of that only after the first draw, where it would look like a move.
+  @saved.read_again()
   @is_loaded = true
 }
 

@@ -48,6 +48,14 @@ test "a correction that an older page kept wet is still kept wet, until the box 
   expect not tab.is_checked("Keep it wet")
 }
 
+test "carrying a game over isn't taken for a move, which would take the focus" {
+  tab = open_older(monday)
+  wait(1s)
+  expect not tab.is_focused(css("#counter"))
+  tab.click("Paint it in")
+  expect tab.is_focused(css("#counter"))
+}
+
 test "Sunday remembers those whom an older page's player only glimpsed" {
   day = `"close_counter","go_home"`
   tab = open_older(`{"moves":[{"paint":"billet_at_inn"},"wipe",` + "{day},".repeat(5) + day + "]}")
