@@ -38,6 +38,17 @@ await test("a correction that's kept wet is still kept wet after a crash", async
   await tab.shows("[role=timer]", ["Dries in 2:00"])
 })
 
+// A reload in the instant after a move cuts its copy short. Here the copy is stopped for certain.
+await test("a move that was made just as the page reloaded outlasts a crash", async browser => {
+  const tab = await browser.open()
+  await tab.press("Open the counter", "Paint it in")
+  await tab.evaluate("IDBObjectStore.prototype.put = () => { throw new DOMException() }")
+  await tab.press("Let it set")
+  await tab.send("Page.reload")
+  await tab.shows(dry_years, ["1929", "1931"])
+  await (await crash(browser)).shows(dry_years, ["1929", "1931"])
+})
+
 await test("an older page's game outlasts a crash as soon as it has been opened", async browser => {
   await save_older_game(browser)
   await (await browser.open()).shows(dry_years, ["1929", "1931"])
