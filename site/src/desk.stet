@@ -65,8 +65,12 @@ task load {
   @stranded_text = older_saves.carry_over(game_key)
   if older_saves.carry_over(kept_wet_key) == "true" { keep_wet(true) }
 
-  // The slot would hear of that only after the first draw, where it would look like a move.
+  // The slots would hear of that only after the first draw, where it would look like a move.
   @saved.read_again()
+  @kept_wet.read_again()
+
+  // A reload can cut short the last move's copy to the disk. Saving anything copies it all again.
+  if @saved.found is not none { keep_wet(@is_kept_wet) }
   @is_loaded = true
 }
 
