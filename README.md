@@ -8,14 +8,19 @@ The town has sixteen people and 566 possible histories. It's a page of HTML and 
 
 - **Paint it in** writes what the visitor asks for. You can paint any entry that's marked *correct* instead, and there's often a kinder way. Open an entry to follow its causes back, or read Miss Quill's note.
 - **Hear the queue** while the fluid is wet. It dries by itself in 30 seconds, plus 15 for each person who comes. The clock stops if you tick **Keep it wet**, or look at another tab, and starts over on a reload.
+- **With several windows,** the clock runs only in the one that you last opened, reloaded, clicked, tapped or pressed a key in. In any other it stands still, even once that one is closed, and goes on from there when you use it. If two open at the same instant, both may stand until you use one.
 - **Wipe it off** as often as you like. One correction a day may **set**.
-- The slider on the window shows the street in any year since 1929. To learn who or what is there, point at it, or Tab to the street and use the arrow keys.
-- On Sunday you see what only you remember, and may begin again. The game is saved in your browser.
+- The slider on the window shows the street in any year since 1929. To learn who or what is there, point at it, or Tab to the street and use the arrow keys. People who are elsewhere aren't in it, even if no entry says that they left: Frank from 1964 to 1966 if the inquiry blames him, and June in any year if her parents married in London.
+- On Sunday you see what only you remember, and may begin again.
+
+The game is saved in your browser. A move, or a tick in **Keep it wet**, outlasts a crash that comes two seconds or more after it. Only **Begin again** throws a game away, and that week never comes back. In a browser that won't save, you can still play until you leave the page.
+
+A game that an older page saved carries over by itself, unless this page has saved one already. **An older page can't read the new saves,** so after a rollback, or in a tab that was left open, it shows a new game. Yours is still there for this page.
 
 To run it, with Node 22.15 or later:
 
-    stet run --watch    # serves it at http://127.0.0.1:8080
-    stet test           # the page tests need Chromium
+    stet run --watch       # serves it at http://127.0.0.1:8080
+    stet test --scripts    # the page tests and the crash tests need Chromium
     stet prove
 
 ## The rules that it keeps
@@ -37,16 +42,17 @@ These are proved for any book of entries, and not just this town's. The page mak
 
 Two rules could disagree, if a new correction took away the cause of a dry one. Then the fluid won't take, and the page says which entry is in the way. It's the corrected entry that is permanent: what followed from it can still be changed by another correction. It's proved that the register refuses a correction only for that reason, or because another is wet, the line is dry or says so already, or the wording couldn't follow from what came before, and that the reason it gives is true. Lines with the same date count in the order that they're written, which is only tested.
 
-For the whole page, it's proved in app.stet that **Begin again** does nothing unless you confirm it, and that nothing writes to the browser's storage except `play`, `keep_wet` and `begin_again` in desk.stet. story/cast.stet proves that the people it puts in the street have been born by that year.
+For the whole page, it's proved in app.stet that **Begin again** does nothing unless you confirm it, and that nothing writes to the browser's storage except `play`, `keep_wet` and `begin_again` in desk.stet, and `carry_over` in older_saves.stet. That's proved to copy an older save only where it has just found none of this page's, and to remove only one that it has copied. story/cast.stet proves that the people it puts in the street have been born by that year.
 
 ### Where the proofs stop
 
 These are only tested:
 
-- **Saving.** That those three functions, of one line each, save what they should, that **Begin again** forgets only the week that it asked about, and that the page replays all that's saved. If a saved game can't be read, the page says so and starts a new one. The browser can lose a move, even a dry correction, if two tabs save within a few milliseconds, or if it's killed within about a minute of that move.
+- **Saving.** That those functions save what they should, that an older game does carry over, that **Begin again** forgets only the week that it asked about, and that the page replays all that's saved. If a saved game can't be read, the page says so and starts a new one. If two tabs move within a few milliseconds, one move may be lost, even a dry correction, and both then show the same game.
+- **Crashes.** test/crashes.mjs kills a real Chromium. Stet copies each save to the disk, and puts it back after a crash. The page waits up to five seconds for that before it draws, by reading the disk itself. Stet doesn't promise that order, so the script checks it. A tab that's closed within about a twentieth of a second of a move can miss the copy, and a crash in the next minute then loses that move, unless the page has been opened again.
 - **Old games under a new story.** The proofs are about one book, and a saved game is replayed through today's, which skips a move that it refuses. So story/first_edition.tests keeps the causes as they were published, and story/old_saves.tests checks that every week that could be played on them still leaves the same events and dry corrections. You can reword the story, or add lines, but that test fails if an edit would change a saved town. It doesn't cover events that are added later, so freeze a second edition when you publish some.
-- **All that the page shows,** including that it gives the rules the right two histories and the chosen event, and the clock, and two tabs at once. promises.tests paints each of Monday's 14 possible corrections, reads back the register and the queue, and wipes it off.
-- **The people and the street.** Which memories they choose, whether they're alive or away, who visits and what they say, the ending's totals, and how the street looks.
+- **All that the page shows,** including that it gives the rules the right two histories and the chosen event, and the clock, which window's clock runs, and two tabs at once. promises.tests paints each of Monday's 14 possible corrections, reads back the register and the queue, and wipes it off.
+- **The people and the street.** Which memories they choose, whether they're alive or away, who is in the street (in every town and year), who visits and what they say, the ending's totals, and how the street looks.
 - **That the story holds together.** An entry is on the record of everyone whom it names. In all 566 histories, nothing happens to someone who's unborn or dead, and each visitor is alive and has something to ask. Each entry that a correction rewrites gives a reason that changed with it. Whether the prose makes sense in every one of them isn't checked.
 
 It isn't proved that the page never panics. That each event has a wording, that each person has a life, and that Miss Quill's own correction takes are checked as it runs, and tested.
@@ -58,6 +64,8 @@ It isn't proved that the page never panics. That each event has a wording, that 
 | rules/ | The rules and their claims, with no vars or views |
 | story/ | Withy Cross as data: its entries, memories, visitors and scenery |
 | desk.stet | The game's state, which is saved as a list of moves and replayed through the rules |
+| older_saves.stet | Carries over what an older page saved |
+| last_used.stet | Knows whether this is the window that was last used |
 | street/, counter/, ledger/, ending/ | The views, whose styles are in site/styles |
 
 The page uses Stet's look, tabs, dialogs, tooltips, list keys and icons. It leaves these parts:
