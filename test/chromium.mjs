@@ -20,7 +20,7 @@ const server = createServer((request, response) => {
   const file = join(process.env.SITE, request.url === "/" ? "index.html" : request.url)
   response.setHeader("content-type", types[extname(file)] ?? "text/html")
   response.end(existsSync(file) ? readFileSync(file) : "")
-}).listen(Number(process.env.PORT), "127.0.0.1").unref()
+}).listen(0, "127.0.0.1").unref()
 await once(server, "listening")
 
 // A browser, whose profile outlasts each kill.
@@ -36,7 +36,7 @@ class Browser {
     const tab = new Tab((method, params) => this.#send(method, params, sessionId))
     await tab.send("Page.enable")
     await tab.send("Page.addScriptToEvaluateOnNewDocument", { source: first_script })
-    await tab.send("Page.navigate", { url: `http://127.0.0.1:${process.env.PORT}${address}` })
+    await tab.send("Page.navigate", { url: `http://127.0.0.1:${server.address().port}${address}` })
     return tab
   }
 

@@ -44,7 +44,8 @@ await test("a move that was made just as the page reloaded outlasts a crash", as
   await tab.press("Open the counter", "Paint it in")
   await tab.evaluate("IDBObjectStore.prototype.put = () => { throw new DOMException() }")
   await tab.press("Let it set")
-  await tab.send("Page.reload")
+  await tab.evaluate("window.is_stale = true; location.reload()")
+  await tab.expect(`"is_stale" in window`, false)
   await tab.shows(dry_years, ["1929", "1931"])
   await (await crash(browser)).shows(dry_years, ["1929", "1931"])
 })
