@@ -6,14 +6,26 @@ The town has sixteen people and 566 possible histories. It's a page of HTML and 
 
 ## How to play
 
-- **Paint it in** writes what the visitor asks for. You can paint any entry that's marked *correct* instead, and there's often a kinder way. Open an entry to follow its causes back, or read Miss Quill's note.
-- **Hear the queue** while the fluid is wet. It dries by itself in 30 seconds, plus 15 for each person who comes. The clock stops if you tick **Keep it wet**, or look at another tab, and starts over on a reload.
+- **Paint it in** writes what the visitor asks for. You can paint any entry that's marked *correct* instead, and there's often a kinder way. Open an entry to follow its causes back, or read Miss Quill's note. A wording that won't take says so, and why, before you press it.
+- **Hear the queue** while the fluid is wet. It dries by itself in 30 seconds, plus 15 for each person who comes. The clock stops if you tick **Keep it wet**, read the letter or **Your word**, or look at another tab, and starts over on a reload. Any memory in a plea opens its line in the register.
 - **With several windows,** the clock runs only in the one that you last opened, reloaded, clicked, tapped or pressed a key in. In any other it stands still, even once that one is closed, and goes on from there when you use it. If two open at the same instant, both may stand until you use one.
 - **Wipe it off** as often as you like. One correction a day may **set**.
 - The slider on the window shows the street in any year since 1929. To learn who or what is there, point at it, or Tab to the street and use the arrow keys. People who are elsewhere aren't in it, even if no entry says that they left: Frank from 1964 to 1966 if the inquiry blames him, and June in any year if her parents married in London.
 - On Sunday you see what only you remember, and may begin again.
 
-The game is saved in your browser. A move, or a tick in **Keep it wet**, outlasts a crash that comes two seconds or more after it. Only **Begin again** throws a game away, and that week never comes back. In a browser that won't save, you can still play until you leave the page.
+### Giving your word
+
+A *loss* is a memory told in a plea: a happy one from the old ink, or an unhappy one from the wet fluid. It's *put right* when the register has the happy event, or lacks the unhappy one, and everyone on that event's record is alive, in town or away. It's marked *can be mended* if, once this fluid had set, one correction on a later day would put it right, and otherwise *for good*.
+
+- **Give my word** promises to put right a loss that can be mended. A wet correction carries one promise at most: another replaces it, and you can **Take it back**. Neither touches the clock, the queue or any entry.
+- Wiping takes the promise with it. Once the fluid sets, by your hand or by the clock, it stands all week.
+- A standing promise is *kept* while its loss is put right in the dry register. Otherwise it's *owed* if one correction, on a day whose correction you still have, would put it right, and else *broken*. Each is judged alone, and a kept one can be lost again. If you then promise the same thing again, both promises stand.
+- **Your word** lists the standing promises, oldest first, and each opens its line in the register. On a morning when nobody comes, the owed ones are on the counter. Sunday tells each as kept or broken.
+- While fluid is wet, a notice by **Let it set** names each standing promise that setting would change, and what it would become. It never stops you.
+
+### Saving and running
+
+The game is saved in your browser. A promise is a move like any other, and a saved one that the rules refuse is skipped. A move, or a tick in **Keep it wet**, outlasts a crash that comes two seconds or more after it. Only **Begin again** throws a game away, and that week never comes back. In a browser that won't save, you can still play until you leave the page.
 
 A game that an older page saved carries over by itself, unless this page has saved one already. **An older page can't read the new saves,** so after a rollback, or in a tab that was left open, it shows a new game. Yours is still there for this page.
 
