@@ -107,10 +107,16 @@ pub fn begin_again(finished: [Move]) {
   if @saved.has_failed { _ = Storage.set(:unsent, game_key, none) }
 }
 
-// Returns why the fluid wouldn't take, or none if it did.
-pub fn paint(event: Event) -> Refusal? {
+// Why the fluid wouldn't take, or none if it would.
+pub fn refusal_of(event: Event) -> Refusal? {
   var trial = copy @game
   trial.play(:paint(event)) catch refusal { return refusal }
-  play(:paint(event))
   none
+}
+
+// Returns false if the fluid wouldn't take.
+pub fn paint(event: Event) -> Bool {
+  if refusal_of(event) is not none { return false }
+  play(:paint(event))
+  true
 }

@@ -27,7 +27,7 @@ pub view Request(visit: Visit) {
   </div>
   <footer>
     <button on.click={desk.play(:close_counter)}>"Say it can’t be done"</button>
-    <Brush writes={visit.asks}>"Paint it in"</Brush>
+    <Brush id="brush-asked" writes={visit.asks}>"Paint it in"</Brush>
   </footer>
 }
 

@@ -1,5 +1,7 @@
 import test_tabs { css, role }
-import ../steps { correct, entries, grant, open_office, refuse, set_and_go_home, speaker }
+import ../steps {
+  correct, entries, grant, open_entry, open_office, refuse, set_and_go_home, speaker,
+}
 
 with test_tabs
 
@@ -49,6 +51,26 @@ test "the river wall won't take once a house has gone to the man whom the flood 
   correct(tab, "is billeted", "at the Ferryman")
   tab.click("Let it set")
   expect speaker(tab) == "Nora Ash" and tab.is_visible("has forgotten asking")
+}
+
+test "a wording that won't take says why before it's pressed, and the one beside it doesn't" {
+  tab = open_office()
+  expect tab.count(css(".refusal, .refused")) == 0
+  refuse(tab)
+  grant(tab)
+  open_entry(tab, "By one vote")
+  reason = "The fluid won’t take. It would undo the entry of 1958, which has dried: “Agnes Thorne "
+    + "sells Pear Tree House to Clement Baptiste, for £1,400.”"
+  expect tab.count(css(".details .brush")) == 2 and tab.texts(css(".refusal")) == [reason]
+  expect tab.texts(css(".refused"))
+    == ["By one vote, the council spends its bequest on a river wall."]
+
+  // On Thursday it's what Nora asks for.
+  refuse(tab)
+  expect tab.texts(css(".counter .refused")) == ["Paint it in"]
+  expect tab.texts(css(".counter .refusal")) == [reason]
+  refuse(tab)
+  expect tab.is_visible("Paint it in") and tab.count(css(".refusal, .refused")) == 0
 }
 
 test "a double click makes one move" {

@@ -64,7 +64,7 @@ view Alternatives(at: Size) {
     :open => {
       <h3>"Paint over it, and write"</h3>
       for other in desk.register.alternatives(at) key other.event {
-        <Brush writes={other.event}>{other.text}</Brush>
+        <Brush id="brush-{other.event.name}" writes={other.event}>{other.text}</Brush>
       }
     }
     :wet => <p>"Another correction is still wet. Wipe that off, and you can try this."</p>
