@@ -34,7 +34,7 @@ live saved = storage.slot(game_key, @stranded else Saved(), area: :unsent)
 pub var is_loaded = false
 pub live is_save_unreadable = @saved.is_unreadable or (@saved.found is none and @stranded is none)
 pub live moves = @saved.value.moves
-pub live game = week.replay(town.as_found(), @moves)
+pub live game = week.replay(town.as_found(), cast.everyone, @moves)
 pub live register = @game.register
 pub live phase = @game.phase()
 pub live visit = visits.caller(visitors.everyone, @game.today, @game.this_morning())

@@ -28,7 +28,7 @@ test "each of Monday's corrections shows its history and its whole queue, and wi
   var tried = 0
   for at, entry in found.ink {
     for wording in found.alternatives(at) {
-      painted = replay(found, [:paint(wording.event)]).register
+      painted = replay(found, cast.everyone, [:paint(wording.event)]).register
       correct(tab, words_in(found, [entry])[0], wording.text)
       expect tab.texts(css(".mark-wet_patch .words")) == [wording.text]
       expect tab.texts(css(".queue .name")).sorted()

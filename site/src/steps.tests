@@ -26,6 +26,13 @@ pub fn correct(tab: BrowserTab, old_words: Str, new_words: Str) {
 
 pub fn speaker(tab: BrowserTab) -> Text { tab.texts(css(".speaker h2")).join("") }
 
+pub fn call(tab: BrowserTab, name: Str) { tab.click(css(".queue [role=tab]", showing: name)) }
+
+// The date and the words of the line that's open in the register.
+pub fn open_line(tab: BrowserTab) -> List<Text> {
+  tab.texts(css(".entry:has(.details) > button :is(.date, .words)"))
+}
+
 pub fn grant(tab: BrowserTab) {
   tab.click("Paint it in")
   set_and_go_home(tab)

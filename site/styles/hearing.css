@@ -17,9 +17,16 @@
 .hearing .speech { padding: 10px; }
 .two-lives { display: grid; grid-template-columns: 1fr 1fr; gap: 8px; min-height: 9.2rem; }
 .life { padding: 7px 10px; border-radius: 6px; font-size: 0.94rem; line-height: 1.22; }
-.life p + p { margin-top: 6px; }
+.memory + .memory { margin-top: 6px; }
 .in-old_ink { background: #e8d9b5; }
 .in-wet_fluid { background: var(--fluid); box-shadow: 0 1px 3px #0003; color: var(--blue-ink); }
+
+.citation { display: block; min-height: 0; line-height: inherit; text-align: left; text-decoration: underline dotted #8888; text-underline-offset: 3px; }
+.citation:hover { text-decoration: underline; }
+
+.prospect { display: flex; flex-wrap: wrap; align-items: center; justify-content: space-between; gap: 2px 6px; color: var(--red-ink); }
+.prospect.mendable { color: #235c35; }
+.prospect .mark { font-size: 0.82rem; font-style: italic; font-weight: 700; }
 
 .last-word { display: flex; align-items: center; justify-content: space-between; gap: 10px; min-height: 2.4rem; padding-left: 6px; }
 .last-word .said { font-size: 1rem; font-weight: 700; line-height: 1.2; }

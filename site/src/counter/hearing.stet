@@ -1,6 +1,8 @@
 // The queue of people who remember both lives, while the fluid is wet.
 import widgets/tabs
 import ../rules/lives { Account, Plea, Version, Whereabouts }
+import ../rules/losses { Loss }
+import ./memory { Told }
 import ./portrait { Mood, Portrait }
 import ./speaker { Speaker }
 
@@ -35,6 +37,7 @@ pub view Hearing(pleas: List<Plea>) {
   }
 
   plea = pleas.get(@place) else return
+  lost = losses.told_in(plea)
 
   <div class="hearing">
     <tabs.Tabs
@@ -57,8 +60,8 @@ pub view Hearing(pleas: List<Plea>) {
         is_fading={is_fading(plea)}
       >
         <div class="two-lives">
-          <OneLife version={:old_ink} title="In the old ink" account={plea.before}/>
-          <OneLife version={:wet_fluid} title="In the wet fluid" account={plea.after}/>
+          <OneLife version={:old_ink} title="In the old ink" account={plea.before} lost={lost}/>
+          <OneLife version={:wet_fluid} title="In the wet fluid" account={plea.after} lost={lost}/>
         </div>
         <div class="last-word">
           <p class="said">"“{plea.words}”"</p>
@@ -79,10 +82,12 @@ view Waiting(plea: Plea, is_heard: Bool) {
   </span>
 }
 
-view OneLife(version: Version, title: Str, account: Account) {
+view OneLife(version: Version, title: Str, account: Account, lost: List<Loss>) {
   <div class="life in-{version.name}">
     <h3>{title}</h3>
-    for item in account.memories key item.event { <p>{item.text}</p> }
+    for item in account.memories key item.event {
+      <Told memory={item} loss={lost.first_where(loss => loss.memory == item)}/>
+    }
     if account.whereabouts == :unborn {
       <p><i>"There’s no me. It isn’t even dark."</i></p>
     } else if account.memories.is_empty() {

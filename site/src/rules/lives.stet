@@ -46,6 +46,11 @@ pub fn Life.whereabouts(self, history: [Event?]) -> Whereabouts {
   @record(history).filter_map(item => item.leaves_them).last() else @starts
 }
 
+pub fn Life.is_alive(self, history: [Event?]) -> Bool { @whereabouts(history) is :in_town | :away }
+
+// Whether the event is on their record, in any history that has it.
+pub fn Life.can_remember(self, event: Event) -> Bool { @memories.any(item => item.event == event) }
+
 // Whether they're in town in a year, given the history up to then.
 pub fn Life.is_in_street(self, history: [Event?], year: Int) -> Bool {
   is_absent = @absences.any(absence => absence.covers(history, year))

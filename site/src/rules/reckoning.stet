@@ -19,9 +19,7 @@ pub fn count_changed(before: [Event?], after: [Event?]) -> Int {
 pub fn glimpsed(cast: [Life], found: [Event?], week: Week) -> List<Person> {
   seen = week.wiped + week.diary.map(day => day.evening)
   cast
-    .filter(life => not is_alive(life, found) and not is_alive(life, week.register.ink))
-    .filter(life => seen.any(history => is_alive(life, history)))
+    .filter(life => not life.is_alive(found) and not life.is_alive(week.register.ink))
+    .filter(life => seen.any(history => life.is_alive(history)))
     .map(life => life.person)
 }
-
-fn is_alive(life: Life, history: [Event?]) -> Bool { life.whereabouts(history) is :in_town | :away }

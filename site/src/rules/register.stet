@@ -176,6 +176,11 @@ pub fn Register.paint(edit self, patch: Patch) {
     }
   }
 
+  @wet = Wet { patch, entries: @preview(patch) }
+}
+
+// The entries as they would read if a patch were painted on. It fails with the Refusal, if any.
+pub fn Register.preview(self, patch: Patch) -> History {
   Patch { at, event } = patch
   if @wet is not none { fail Refusal.still_wet }
   if @is_dry(at) { fail Refusal.already_dry }
@@ -187,7 +192,7 @@ pub fn Register.paint(edit self, patch: Patch) {
     fail Refusal.would_undo(dry)
   }
 
-  @wet = Wet { patch, entries }
+  entries
 }
 
 pub fn Register.wipe(edit self) {

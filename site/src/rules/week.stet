@@ -2,6 +2,8 @@
 import json { Json }
 import ../story/events { Event }
 import ./history { History, is_first_choice }
+import ./lives { Life }
+import ./losses { Loss }
 import ./register { Patch, Register, will_take }
 
 pub table Weekday | title: Str {
@@ -24,6 +26,7 @@ pub data Day { key weekday: Weekday, morning: History, evening: History, correct
 
 pub type Week {
   pub readonly register: Register,
+  pub readonly cast: List<Life>,
   pub readonly today: Weekday = :monday,
   pub readonly diary: List<Day> = [],
   // The histories that were painted in and then wiped off.
@@ -37,11 +40,11 @@ pub type Week {
   claim every i in 0..@diary.size { Int(@diary[i].weekday) == i }
   claim if @is_over { @diary.size == Weekday.all.size }
 
-pub fn Week.new(take register: Register) -> Week {
-  claim identical(result.register, register)
+pub fn Week.new(take register: Register, cast: [Life]) -> Week {
+  claim identical(result.register, register) and result.cast == cast
   claim result.today == :monday and result.diary.is_empty() and result.wiped.is_empty()
 
-  Week { register }
+  Week { register, cast }
 }
 
 pub fn Week.phase(self) -> Phase {
@@ -58,6 +61,13 @@ pub fn Week.phase(self) -> Phase {
 // The entries as they were when today's visitor set out.
 pub fn Week.this_morning(self) -> History {
   if @diary.get(Int(@today)) is some(day) { day.morning } else { @register.ink }
+}
+
+// Whether one correction on a later day could put a loss right, once the wet fluid had set.
+pub fn Week.can_mend(self, loss: Loss) -> Bool {
+  var register = copy @register
+  register.let_dry()
+  @today != :saturday and loss.has_remedy(@cast, register)
 }
 
 spec fn is_in_turn(move: Move, phase: Phase) -> Bool {
@@ -80,7 +90,7 @@ pub fn Week.play(edit self, move: Move) {
   // Only drying changes what's under the fluid, or makes anything permanent.
   claim move == :let_dry or @register.ink == old @register.ink
   claim move == :let_dry or @register.dried == was.dried
-  claim identical(@register.book, was.book)
+  claim identical(@register.book, was.book) and @cast == old @cast
   claim if fails or not is_in_turn(move, old @phase()) { identical(self, old self) }
 
   // A move is refused just if it's a correction that the register won't take.
@@ -191,7 +201,7 @@ fn Week.go_home(edit self) {
   }
 }
 
-pub fn replay(found: Register, moves: [Move]) -> Week {
+pub fn replay(found: Register, cast: [Life], moves: [Move]) -> Week {
   // Every move is played, once and in order.
   claim Week.play.calls.size == moves.size
   claim before Week.play(_, move) { moves.get(Week.play.calls.size) == move }
@@ -211,7 +221,7 @@ pub fn replay(found: Register, moves: [Move]) -> Week {
   // However many moves are made, no more than one correction dries in a day.
   claim result.register.dried.size - found.dried.size <= result.diary.size <= Int(result.today) + 1
 
-  var week = Week(found)
+  var week = Week(found, cast)
   for move in moves {
     // A refused move changes nothing. One is only ever saved by hand, or by two tabs at once.
     week.play(move) catch _ { continue }

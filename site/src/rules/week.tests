@@ -1,7 +1,7 @@
 import ./register { Refusal }
 import ./samples { small_book }
 
-fn after(moves: [Move]) -> Week { replay(Register(small_book()), moves) }
+fn after(moves: [Move]) -> Week { replay(Register(small_book()), [], moves) }
 
 test "wiping leaves the day open, and drying closes it" {
   expect after([:paint(:train_caught)]).phase() == :wet

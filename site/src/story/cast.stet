@@ -24,7 +24,7 @@ pub fn life_of(person: Person) -> Life {
 
 // The people who have this event on their records.
 pub fn concerned(event: Event) -> List<Person> {
-  everyone.filter(life => life.memories.any(item => item.event == event)).map(life => life.person)
+  everyone.filter(life => life.can_remember(event)).map(life => life.person)
 }
 
 // The people in the street in a year, given the history up to then.

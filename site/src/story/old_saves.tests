@@ -3,6 +3,7 @@
 // model, which shares no code with the rules, and expects today's story to give the same town.
 import ../rules/history { Cause }
 import ../rules/week { Week }
+import ./cast
 import ./events { Event }
 import ./first_edition { lines }
 import ./town
@@ -68,7 +69,7 @@ test "every week that could have been saved from the first edition still leaves 
   set_time_limit(120s)
   known = Set.of(lines.flat_map(line => line.map(it => it.0)))
   corrections: List<Event> = [:quill_appointed]
-  monday = Game { corrections, events: model_town(corrections, []), week: Week(town.as_found()) }
+  monday = Game { corrections, events: model_town(corrections, []), week: Week(town.as_found(), cast.everyone) }
   expect_same_town(monday, known)
 
   // Games that reach one town, by the same corrections in another order, go on in the same way.
