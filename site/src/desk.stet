@@ -3,7 +3,6 @@ import json
 import storage
 import ./last_used
 import ./older_saves
-import ./rules/lives
 import ./rules/register { Refusal }
 import ./rules/saving { Saved }
 import ./rules/visits
@@ -40,13 +39,16 @@ pub live phase = @game.phase()
 pub live visit = visits.caller(visitors.everyone, @game.today, @game.this_morning())
 
 // The visitor is at the counter already, and those in the corrected entry are next to arrive.
-pub live pleas = lives.pleas(cast.everyone, @register.ink, @register.entries())
+pub live pleas = @game.pleas()
   .sorted_by(plea => (plea.person != @visit?.person, not @first_concerned.has(plea.person)))
 
 live first_concerned = @register.wet.map(wet => cast.concerned(wet.patch.event)) else []
 
-// This changes with each move, whichever tab it's made in.
-pub live turn = @moves.size
+// Giving one's word or taking it back isn't a turn, so it leaves the clock and the page in place.
+live turns = @moves.filter(move => move is not :give_word(_, _) | :take_back_word)
+
+// This changes with each turn, whichever tab it's taken in.
+pub live turn = @turns.size
 
 // This is saved, so that a reload or another tab can't dry what the player is keeping wet.
 live kept_wet = storage.slot(kept_wet_key, false, area: :unsent)
@@ -76,7 +78,7 @@ task load {
 
 task dry_slowly {
   run while @is_loaded and @phase == :wet
-  restart on @moves
+  restart on @turns
 
   @seconds_dried = 0
   while @seconds_left > 0 {

@@ -1,5 +1,5 @@
 // What the page tests do and read again and again.
-import test_tabs { BrowserTab, css, open_tab }
+import test_tabs { BrowserTab, css, in_row, open_tab }
 
 pub fn open_office() -> BrowserTab {
   tab = open_tab("/")
@@ -31,6 +31,22 @@ pub fn call(tab: BrowserTab, name: Str) { tab.click(css(".queue [role=tab]", sho
 // The date and the words of the line that's open in the register.
 pub fn open_line(tab: BrowserTab) -> List<Text> {
   tab.texts(css(".entry:has(.details) > button :is(.date, .words)"))
+}
+
+pub const no_doctor = "There was no doctor. Josie had on her red cardigan."
+pub const viaduct = "I built a viaduct. Seven spans. People stop their cars to look."
+
+pub fn give_word(tab: BrowserTab, name: Str, memory: Str) {
+  call(tab, name)
+  tab.click(in_row(memory, "Give my word"))
+}
+
+// A new game, with Monday's correction still wet.
+pub fn promise_ruth() -> BrowserTab {
+  tab = open_office()
+  tab.click("Paint it in")
+  give_word(tab, "Ruth", no_doctor)
+  tab
 }
 
 pub fn grant(tab: BrowserTab) {

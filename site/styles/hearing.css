@@ -11,6 +11,7 @@
 .waiting { position: relative; display: grid; justify-items: center; min-width: 44px; font-size: 0.78rem; line-height: 1.3; }
 .waiting .portrait { width: 2.6rem; stroke-width: 2.5; }
 .waiting .side { position: absolute; bottom: 1rem; padding: 0 5px; border-radius: 6px; font-size: 0.68rem; font-weight: 700; line-height: 1.15; }
+.waiting .has-word { position: absolute; top: 2px; right: -6px; display: flex; padding: 2px; border-radius: 50%; background: var(--brass); color: var(--ink); }
 .wants-wet_fluid { background: var(--fluid); color: var(--blue-ink); }
 .wants-old_ink { background: var(--red-ink); color: #fff; }
 
@@ -27,6 +28,9 @@
 .prospect { display: flex; flex-wrap: wrap; align-items: center; justify-content: space-between; gap: 2px 6px; color: var(--red-ink); }
 .prospect.mendable { color: #235c35; }
 .prospect .mark { font-size: 0.82rem; font-style: italic; font-weight: 700; }
+.prospect .word { height: auto; min-height: 28px; padding: 0 8px; border: 1px solid; background: none; color: inherit; font-size: 0.82rem; }
+.prospect .offer { border-color: #235c35; background: #235c35; color: #fff; }
+.memory .answer { margin-top: 4px; padding-left: 8px; border-left: 3px solid var(--brass); color: var(--ink); font-style: italic; }
 
 .last-word { display: flex; align-items: center; justify-content: space-between; gap: 10px; min-height: 2.4rem; padding-left: 6px; }
 .last-word .said { font-size: 1rem; font-weight: 700; line-height: 1.2; }

@@ -1,5 +1,7 @@
 // The queue of people who remember both lives, while the fluid is wet.
+import icons { Icon }
 import widgets/tabs
+import ../desk
 import ../rules/lives { Account, Plea, Version, Whereabouts }
 import ../rules/losses { Loss }
 import ./memory { Told }
@@ -78,6 +80,9 @@ view Waiting(plea: Plea, is_heard: Bool) {
     <span class="name">{plea.person.first_name}</span>
     if is_heard {
       <span class="side wants-{plea.wants.name}">{verb_for(plea.wants)}</span>
+    }
+    if desk.game.word?.person == plea.person {
+      <span class="has-word" role="img" aria-label="has your word"><Icon name={icons.handshake}/></span>
     }
   </span>
 }

@@ -23,6 +23,8 @@ pub data Life {
   absences: List<Absence> = [],
   asks_to_keep: Text,
   asks_to_wipe: Text,
+  // What they say when the clerk gives them their word.
+  answers_promise: Text,
 }
 
 // One of a person's two lives, with the weightiest memories that the other doesn't have.

@@ -215,6 +215,13 @@ pub fn Register.let_dry(edit self) {
   @dried.push(wet.patch)
 }
 
+// The register as it would be if any wet fluid dried.
+pub fn Register.once_dry(self) -> Register {
+  var register = copy self
+  register.let_dry()
+  register
+}
+
 pub proof fn wiping_restores_everything(register: Register, patch: Patch) {
   require register.wet is none
   claim identical(painted_and_wiped(register, patch), register)

@@ -1,9 +1,10 @@
 // The clerk's week. Each day has one visitor, and enough fluid for one correction to dry.
 import json { Json }
 import ../story/events { Event }
+import ../story/people { Person }
 import ./history { History, is_first_choice }
-import ./lives { Life }
-import ./losses { Loss }
+import ./lives { Life, Plea }
+import ./losses { Loss, is_told_in }
 import ./register { Patch, Register, will_take }
 
 pub table Weekday | title: Str {
@@ -16,13 +17,28 @@ pub table Weekday | title: Str {
 }
 
 // A game is saved as its moves, so loading one can't make a register that the rules wouldn't.
-pub type Move = paint(Event) | wipe | let_dry | close_counter | go_home
+pub type Move =
+  | paint(Event)
+  | wipe
+  | let_dry
+  | close_counter
+  | go_home
+  | give_word(to: Person, about: Event)
+  | take_back_word
+
 pub Move is Json
 
 pub type Phase = open | wet | closed | over
 
 // A day whose counter has closed.
-pub data Day { key weekday: Weekday, morning: History, evening: History, correction: Patch? }
+pub data Day {
+  key weekday: Weekday,
+  morning: History,
+  evening: History,
+  correction: Patch?,
+  // The loss that the clerk had promised to put right when the correction dried.
+  promise: Loss?,
+}
 
 pub type Week {
   pub readonly register: Register,
@@ -31,14 +47,25 @@ pub type Week {
   pub readonly diary: List<Day> = [],
   // The histories that were painted in and then wiped off.
   pub readonly wiped: List<History> = [],
+  // The promise that the wet correction carries, which doesn't stand until that sets.
+  pub readonly word: Loss? = none,
   is_over: Bool = false,
 }
+  // The clerk's word is only ever given to someone who's pleading, for a loss that can be mended.
+  claim if @word is some(loss) { may_promise(loss, @cast, @register, @today) }
   // The counter never closes on wet fluid, which could then be neither wiped nor dried.
   claim if @is_over or @diary.size > Int(@today) { @register.wet is none }
   // The diary has one page for each day that has closed, in order.
   claim Int(@today) <= @diary.size <= Int(@today) + 1
   claim every i in 0..@diary.size { Int(@diary[i].weekday) == i }
   claim if @is_over { @diary.size == Weekday.all.size }
+
+spec fn may_promise(loss: Loss, cast: [Life], register: Register, today: Weekday) -> Bool {
+  register.wet is not none
+    and lives.pleas(cast, register.ink, register.entries()).any(plea => is_told_in(plea, loss))
+    and today != :saturday
+    and loss.has_remedy(cast, register.once_dry())
+}
 
 pub fn Week.new(take register: Register, cast: [Life]) -> Week {
   claim identical(result.register, register) and result.cast == cast
@@ -65,20 +92,24 @@ pub fn Week.this_morning(self) -> History {
 
 // Whether one correction on a later day could put a loss right, once the wet fluid had set.
 pub fn Week.can_mend(self, loss: Loss) -> Bool {
-  var register = copy @register
-  register.let_dry()
-  @today != :saturday and loss.has_remedy(@cast, register)
+  @today != :saturday and loss.has_remedy(@cast, @register.once_dry())
 }
+
+pub fn Week.pleas(self) -> List<Plea> { lives.pleas(@cast, @register.ink, @register.entries()) }
+
+// The promises that stand, oldest first.
+pub fn Week.promises(self) -> List<Loss> { @diary.filter_map(day => day.promise) }
 
 spec fn is_in_turn(move: Move, phase: Phase) -> Bool {
   match move {
     :paint(_) | :close_counter => phase == :open
-    :wipe | :let_dry => phase == :wet
+    :wipe | :let_dry | :give_word(_, _) | :take_back_word => phase == :wet
     :go_home => phase == :closed
   }
 }
 
-// A move that's out of turn does nothing. A correction that won't take fails with its Refusal.
+// A move that's out of turn does nothing, and nor does a promise that can't be made. A correction
+// that won't take fails with its Refusal.
 pub fn Week.play(edit self, move: Move) {
   spec was = old @register
 
@@ -150,6 +181,7 @@ pub fn Week.play(edit self, move: Move) {
       morning: was.ink,
       evening: @register.ink,
       correction: was.wet?.patch,
+      promise: old @word,
     }
 
     @diary == old @diary + [day] and @phase() == :closed
@@ -166,26 +198,57 @@ pub fn Week.play(edit self, move: Move) {
     Int(@today) == Int(old @today) + 1 and @phase() == :open
   }
 
+  // Giving one's word, or taking it back, changes nothing else.
+  claim if move is :give_word(_, _) | :take_back_word {
+    identical(self, Week { ..old self, word: @word })
+  }
+
+  // A promise that may be made replaces any other. One that may not leaves the other in place.
+  claim if move is :give_word(person, event) {
+    if any loss: Loss {
+      (loss.person, loss.memory.event) == (person, event) and may_promise(loss, @cast, was, @today)
+    } {
+      @word is some(given) and (given.person, given.memory.event) == (person, event)
+    } else {
+      @word == old @word
+    }
+  } else if is_in_turn(move, old @phase()) {
+    @word is none
+  }
+
   match (@phase(), move) {
     (:open, :paint(event)) => @register.paint(@register.patch_for(event))
     (:wet, :wipe) => {
       @wiped.push(@register.entries())
       @register.wipe()
+      @word = none
     }
+    (:wet, :give_word(person, event)) => @give_word(person, event)
+    (:wet, :take_back_word) => @word = none
     (:wet, :let_dry) | (:open, :close_counter) => @close_counter()
     (:closed, :go_home) => @go_home()
     else => {}
   }
 }
 
+fn Week.give_word(edit self, person: Person, event: Event) {
+  proved require @phase() == :wet
+
+  told = @pleas().flat_map(losses.told_in)
+  named = told.filter(loss => loss.person == person and loss.memory.event == event)
+  if named.first_where(loss => @can_mend(loss)) is some(loss) { @word = loss }
+}
+
 fn Week.close_counter(edit self) {
   proved require @phase() is :open | :wet
 
+  promise = @word.take()
   @diary.push(Day {
     weekday: @today,
     morning: @register.ink,
     evening: @register.entries(),
     correction: @register.wet?.patch,
+    promise,
   })
 
   @register.let_dry()

@@ -28,6 +28,7 @@ pub const nora = Life {
   ],
   asks_to_keep: "If you touch that rag, I will come over this counter.",
   asks_to_wipe: "I’ve had enough taken off me. You put that back.",
+  answers_promise: "I shan’t remember that you said it. You will. See that you do.",
 }
 
 pub const peter = Life {
@@ -51,6 +52,7 @@ pub const peter = Life {
   ],
   asks_to_keep: "I’d like to see how it comes out, if nobody minds.",
   asks_to_wipe: "I was doing all right as I was. Can I go back?",
+  answers_promise: "That’s good of you. I’ll hang on, then. I’m good at hanging on.",
 }
 
 pub const robin = Life {
@@ -66,4 +68,5 @@ pub const robin = Life {
   ],
   asks_to_keep: "Mum says I’ve got to say please. Please. What’s it for?",
   asks_to_wipe: "I can see the door through my hand. I don’t like this game.",
+  answers_promise: "Cross your heart? You’ve got to do the actions, or it doesn’t count.",
 }

@@ -38,6 +38,7 @@ pub const clement = Life {
   ],
   asks_to_keep: "I have checked the sums twice. It will bear the weight. Let it stand.",
   asks_to_wipe: "You have taken out something that was holding us up. Put it back.",
+  answers_promise: "I have been given many assurances in this country. I will put my weight on yours.",
 }
 
 pub const ruth = Life {
@@ -66,6 +67,7 @@ pub const ruth = Life {
   ],
   asks_to_keep: "This is the picture I’d sit through twice. Let it run.",
   asks_to_wipe: "You’ve put on the wrong reel. Stop it. Stop it now.",
+  answers_promise: "Then this is only the interval. I’ll keep my seat. Don’t you be long.",
 }
 
 pub const josie = Life {
@@ -79,4 +81,5 @@ pub const josie = Life {
   ],
   asks_to_keep: "I like this one. Can I stay in it?",
   asks_to_wipe: "But why? What did I do?",
+  answers_promise: "Promise promise? Daddy says that a promise has to hold a lorry.",
 }

@@ -27,6 +27,7 @@ pub const dora = Life {
   ],
   asks_to_keep: "Don’t open the oven now. Leave it be, and let it set.",
   asks_to_wipe: "Oh, no. No, not at that price. Wipe it off.",
+  answers_promise: "I’ll leave it to prove, then. Mind you come back to it.",
 }
 
 pub const stanley = Life {
@@ -58,6 +59,7 @@ pub const stanley = Life {
   ],
   asks_to_keep: "I know a sound job when I see one. Leave it to set.",
   asks_to_wipe: "Name your price. No? Then I’m asking. I don’t often ask.",
+  answers_promise: "Nothing in writing? Well. I’ve built on less.",
 }
 
 pub const colin = Life {
@@ -83,4 +85,5 @@ pub const colin = Life {
   ],
   asks_to_keep: "It’s running sweet now. Don’t touch it.",
   asks_to_wipe: "You’ve a part left over, and I think it’s mine. Put it back, eh?",
+  answers_promise: "Right you are. I’ll leave her ticking over till you’re back.",
 }

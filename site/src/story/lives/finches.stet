@@ -36,6 +36,7 @@ pub const edith = Life {
   ],
   asks_to_keep: "I know what it costs. God forgive me, let it dry.",
   asks_to_wipe: "No. That’s a wrong note. Take it off, please, quickly.",
+  answers_promise: "Then I shall count it as a rest, and not as the end of the piece.",
 }
 
 pub const walter = Life {
@@ -78,6 +79,7 @@ pub const walter = Life {
   ],
   asks_to_keep: "That’s the train for me, if it’s all the same to you. Let her go.",
   asks_to_wipe: "I’ve never made a complaint in my life. I should like to make one now.",
+  answers_promise: "Delayed, then, and not cancelled. I’ll put it up on the board.",
 }
 
 pub const june = Life {
@@ -102,4 +104,5 @@ pub const june = Life {
   absences: [Absence { since: :finches_wed_in_london }],
   asks_to_keep: "In my opinion it should be left alone to heal.",
   asks_to_wipe: "First, do no harm. There’s a rag by your elbow.",
+  answers_promise: "I never promise a cure, myself. But I’ll hold you to this one.",
 }

@@ -25,6 +25,7 @@ pub const frank = Life {
   absences: [Absence { since: :frank_blamed, back_in_year: 1967 }],
   asks_to_keep: "I could look folk in the eye, in this one. Leave it.",
   asks_to_wipe: "I know I’ve no right to ask anything of this town. I’m asking.",
+  answers_promise: "I gave my word to mind a mill once. It weighs more than you’d think.",
 }
 
 pub const agnes = Life {
@@ -59,4 +60,5 @@ pub const agnes = Life {
   ],
   asks_to_keep: "I find that I prefer this. Kindly don’t fidget with it.",
   asks_to_wipe: "I dare say that others need it more. I should like mine back regardless.",
+  answers_promise: "How gallant. I shall expect you, though I shan’t know that I do.",
 }

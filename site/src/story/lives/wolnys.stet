@@ -33,6 +33,7 @@ pub const tomasz = Life {
   ],
   asks_to_keep: "For once the time is right. Please, do not touch the hands.",
   asks_to_wipe: "I have lost one country already to a man with a pen. Put it back.",
+  answers_promise: "We had a guarantee in 1939 also. But you, I think, I will believe.",
 }
 
 pub const halina = Life {
@@ -49,4 +50,5 @@ pub const halina = Life {
   ],
   asks_to_keep: "I make it twenty-six years, or about a minute. I’d like the rest.",
   asks_to_wipe: "It was keeping perfectly good time before. Set it back.",
+  answers_promise: "I’ll give you till Saturday. I shall be timing you.",
 }
