@@ -4,6 +4,7 @@
 @import "./styles/ledger.css";
 @import "./styles/counter.css";
 @import "./styles/hearing.css";
+@import "./styles/promises.css";
 @import "./styles/ending.css";
 @import "./styles/letter.css";
 
@@ -26,6 +27,7 @@
   --faded-ink: #6b5b47;
   --red-ink: #9c3327;
   --blue-ink: #21407a;
+  --green-ink: #235c35;
   --fluid: #fffffe;
 }
 

@@ -2,6 +2,7 @@ import widgets/dialog
 import widgets/tooltips
 import ./counter/counter { Counter }
 import ./counter/letter { Letter }
+import ./counter/your_word { YourWord }
 import ./desk
 import ./ending/remembered { Remembered }
 import ./ledger/ledger { Ledger }
@@ -35,7 +36,8 @@ view Page() {
     <header class="masthead">
       <h1>"Before the Correction Dries"</h1>
       <p class="today"><span class="wide-only">"Withy Cross Records Office · "</span>{@today}</p>
-      <button class="link" on.click={desk.reread_letter(true)}>"How it works"</button>
+      <button class="link" on.click={desk.pick_up(:promises)}>"Your word"</button>
+      <button class="link" on.click={desk.pick_up(:letter)}>"How it works"</button>
     </header>
     if desk.is_save_unreadable {
       <p class="refusal unread" role="alert">
@@ -48,12 +50,13 @@ view Page() {
       <Ledger/>
       if desk.phase == :over { <Remembered/> }
     </main>
-    if desk.is_rereading_letter {
-      <dialog.Dialog aria-label="How it works" on.close={desk.reread_letter(false)}>
+    if desk.in_hand == :letter {
+      <dialog.Dialog aria-label="How it works" on.close={desk.put_down()}>
         <Letter/>
-        <button class="primary" on.click={desk.reread_letter(false)}>"Back to work"</button>
+        <button class="primary" on.click={desk.put_down()}>"Back to work"</button>
       </dialog.Dialog>
     }
+    if desk.in_hand == :promises { <YourWord/> }
     <dialog.ConfirmDialog/>
     <tooltips.Tooltips/>
   </div>

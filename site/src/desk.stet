@@ -5,6 +5,7 @@ import ./last_used
 import ./older_saves
 import ./rules/register { Refusal }
 import ./rules/saving { Saved }
+import ./rules/standing
 import ./rules/visits
 import ./rules/week { Move }
 import ./story/cast
@@ -37,6 +38,7 @@ pub live game = week.replay(town.as_found(), cast.everyone, @moves)
 pub live register = @game.register
 pub live phase = @game.phase()
 pub live visit = visits.caller(visitors.everyone, @game.today, @game.this_morning())
+pub live promises = standing.judge(@game)
 
 // The visitor is at the counter already, and those in the corrected entry are next to arrive.
 pub live pleas = @game.pleas()
@@ -54,7 +56,10 @@ pub live turn = @turns.size
 live kept_wet = storage.slot(kept_wet_key, false, area: :unsent)
 pub live is_kept_wet = @kept_wet.value
 
-pub var is_rereading_letter = false
+// What the clerk has picked up to read, which hides the counter and the clock.
+pub type Paper = letter | promises
+pub var in_hand: Paper? = none
+
 var seconds_dried = 0
 pub live drying_seconds = least_drying_seconds + seconds_per_plea * @pleas.size
 pub live seconds_left = @drying_seconds - @seconds_dried
@@ -85,7 +90,7 @@ task dry_slowly {
     await sleep(1s)
 
     // Nothing should become permanent while the player is looking elsewhere.
-    is_watching = last_used.is_this_window and Window.is_visible() and not @is_rereading_letter
+    is_watching = last_used.is_this_window and Window.is_visible() and @in_hand is none
     if is_watching and not @is_kept_wet { @seconds_dried += 1 }
   }
 
@@ -94,7 +99,9 @@ task dry_slowly {
 
 pub fn keep_wet(is_kept: Bool) { @kept_wet.set(is_kept) }
 
-pub fn reread_letter(is_reading: Bool) { @is_rereading_letter = is_reading }
+pub fn pick_up(paper: Paper) { @in_hand = paper }
+
+pub fn put_down() { @in_hand = none }
 
 pub fn play(move: Move) { @saved.change(it => it.add(move)) }
 

@@ -49,6 +49,16 @@ pub fn promise_ruth() -> BrowserTab {
   tab
 }
 
+// The promises that are showing, each as its person, its memory and its standing.
+pub fn listed(tab: BrowserTab) -> List<Text> { tab.texts(css(".promises :is(b, .citation, .standing)")) }
+
+pub fn your_word(tab: BrowserTab) -> List<Text> {
+  tab.click("Your word")
+  found = tab.texts(css("dialog .promises :is(b, .citation, .standing)"))
+  tab.click("Back to work")
+  found
+}
+
 pub fn grant(tab: BrowserTab) {
   tab.click("Paint it in")
   set_and_go_home(tab)

@@ -2,7 +2,8 @@
 .diary h2, .remembered h2 { margin: 0; font-size: 1.5rem; font-weight: 400; letter-spacing: 0; }
 .diary p { margin: 0; }
 .diary ol { margin: 4px 0 0; padding: 0; font-size: 0.9rem; line-height: 1.25; }
-.diary li { display: grid; grid-template-columns: 5.6rem 1fr; margin: 0; padding: 4px 0; border-top: 1px solid #fff2; }
+.diary ol li { display: grid; grid-template-columns: 5.6rem 1fr; margin: 0; padding: 4px 0; border-top: 1px solid #fff2; }
+.diary h3 { margin: 6px 0 0; font-size: 1.1rem; font-weight: 400; }
 .diary i { color: var(--brass); }
 
 .remembered { display: grid; grid-column: 1 / -1; gap: 20px; padding: 24px 0 40px; }

@@ -26,10 +26,10 @@
 .citation:hover { text-decoration: underline; }
 
 .prospect { display: flex; flex-wrap: wrap; align-items: center; justify-content: space-between; gap: 2px 6px; color: var(--red-ink); }
-.prospect.mendable { color: #235c35; }
+.prospect.mendable { color: var(--green-ink); }
 .prospect .mark { font-size: 0.82rem; font-style: italic; font-weight: 700; }
 .prospect .word { height: auto; min-height: 28px; padding: 0 8px; border: 1px solid; background: none; color: inherit; font-size: 0.82rem; }
-.prospect .offer { border-color: #235c35; background: #235c35; color: #fff; }
+.prospect .offer { border-color: var(--green-ink); background: var(--green-ink); color: #fff; }
 .memory .answer { margin-top: 4px; padding-left: 8px; border-left: 3px solid var(--brass); color: var(--ink); font-style: italic; }
 
 .last-word { display: flex; align-items: center; justify-content: space-between; gap: 10px; min-height: 2.4rem; padding-left: 6px; }

@@ -39,6 +39,6 @@ html, body { background: var(--wall); }
 
 @media (max-width: 600px) {
   .office { padding: 0 8px 8px; }
-  .masthead { justify-content: space-between; }
+  .masthead { justify-content: space-between; column-gap: 12px; }
   .masthead h1 { width: 100%; }
 }

@@ -15,12 +15,12 @@ pub view Told(memory: Memory, loss: Loss?) {
 
 // A memory's words, which open its line in the register.
 pub view Citation(memory: Memory) {
-  <button
-    class="plain citation"
-    on.click={bookmark.turn_to(desk.register.patch_for(memory.event).at)}
-  >
-    {memory.text}
-  </button>
+  fn look_up() {
+    desk.put_down()
+    bookmark.turn_to(desk.register.patch_for(memory.event).at)
+  }
+
+  <button class="plain citation" on.click={look_up()}>{memory.text}</button>
 }
 
 view Prospect(loss: Loss) {

@@ -7,6 +7,7 @@ import ../rules/visits { Visit }
 import ../story/cast
 import ../story/visitors
 import ./speaker { Speaker }
+import ./your_word { Promises }
 
 pub view Request(visit: Visit) {
   <div class="floor">
@@ -32,10 +33,16 @@ pub view Request(visit: Visit) {
 }
 
 pub view QuietMorning() {
+  owed = desk.promises.filter(promise => promise.standing == :owed)
+
   <div class="floor">
     <p class="narration">
       "Nobody comes to the counter today. Whoever had a reason to has never had it. The bottle is on the desk, all the same."
     </p>
+    if not owed.is_empty() {
+      <p class="narration">"So is a list, in your own hand, of what you still owe."</p>
+      <Promises listed={owed}/>
+    }
   </div>
   <footer>
     <button class="fluid" on.click={desk.play(:close_counter)}>"Close the counter"</button>

@@ -1,5 +1,6 @@
 // Sunday's account of the week, in place of a visitor.
 import widgets/dialog
+import ../counter/your_word { Promises }
 import ../desk
 import ../rules/reckoning
 import ../rules/visits
@@ -32,6 +33,10 @@ pub view Diary() {
         </li>
       }
     </ol>
+    if not desk.promises.is_empty() {
+      <h3>"You gave your word"</h3>
+      <Promises listed={desk.promises}/>
+    }
   </div>
   <footer>
     <button on.click={ask_to_begin_again()}>"Begin again"</button>

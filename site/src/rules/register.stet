@@ -215,6 +215,13 @@ pub fn Register.let_dry(edit self) {
   @dried.push(wet.patch)
 }
 
+// The register as it would be if any wet fluid were wiped off.
+pub fn Register.once_wiped(self) -> Register {
+  var register = copy self
+  register.wipe()
+  register
+}
+
 // The register as it would be if any wet fluid dried.
 pub fn Register.once_dry(self) -> Register {
   var register = copy self

@@ -1,0 +1,35 @@
+// Holding the clerk to their word.
+import ../story/events { Event }
+import ./losses { Loss, is_mended_by }
+import ./week { Week, Weekday }
+
+pub type Standing = kept | owed | broken
+
+// A promise that stands. There's one a day at most.
+pub data Judged { key given_on: Weekday, loss: Loss, standing: Standing }
+
+// Wet fluid counts for nothing, since it may yet be wiped off.
+pub fn standing_of(loss: Loss, week: Week) -> Standing {
+  claim (result == :kept) == loss.is_put_right(week.cast, week.register.ink)
+  claim (result == :owed) == (result != :kept
+    and every day in week.diary { day.weekday != :saturday }
+    and any event: Event { is_mended_by(event, loss, week.cast, week.register.once_wiped()) })
+
+  if loss.is_put_right(week.cast, week.register.ink) { return :kept }
+  has_a_day_left = week.diary.size < Weekday.all.size
+  if has_a_day_left and loss.has_remedy(week.cast, week.register.once_wiped()) { :owed } else { :broken }
+}
+
+pub fn judge(week: Week) -> List<Judged> {
+  // Every promise that stands is there, oldest first, and each is judged alone.
+  claim result.map(it => it.loss) == week.promises()
+  claim every it in result { it.standing == standing_of(it.loss, week) }
+
+  var all = List<Judged>()
+  for day in week.diary {
+    loss = day.promise else continue
+    all.push(Judged { given_on: day.weekday, loss, standing: standing_of(loss, week) })
+  }
+
+  all
+}

@@ -1,0 +1,13 @@
+.promises { margin: 0; padding: 0 12px; border-radius: 4px; background: #fbf6e8; color: var(--ink); font-size: 0.94rem; line-height: 1.22; list-style: none; }
+.promises li { display: grid; grid-template-columns: 44px 1fr auto; align-items: center; gap: 10px; margin: 0; padding: 6px 0; }
+.promises li + li { border-top: 1px solid #0002; }
+.promises small { color: var(--faded-ink); }
+
+.standing { padding: 1px 7px; border: 2px solid; border-radius: 3px; font: 700 0.85rem var(--typewriter); rotate: -3deg; }
+.is-kept { color: var(--green-ink); }
+.is-owed { color: var(--blue-ink); }
+.is-broken { color: var(--red-ink); }
+
+.your-word { width: 36rem; max-width: 94vw; background: #fbf6e8; color: var(--ink); }
+.your-word h2 { font-style: italic; font-weight: 400; letter-spacing: 0; }
+.your-word .promises { padding: 0; }
