@@ -39,6 +39,7 @@ pub live register = @game.register
 pub live phase = @game.phase()
 pub live visit = visits.caller(visitors.everyone, @game.today, @game.this_morning())
 pub live promises = standing.judge(@game)
+pub live at_stake = standing.at_stake(@game)
 
 // The visitor is at the counter already, and those in the corrected entry are next to arrive.
 pub live pleas = @game.pleas()

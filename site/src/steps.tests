@@ -34,6 +34,7 @@ pub fn open_line(tab: BrowserTab) -> List<Text> {
 }
 
 pub const no_doctor = "There was no doctor. Josie had on her red cardigan."
+pub const colins_kit = "They sent me Colin’s kit. There was a spanner in it."
 pub const viaduct = "I built a viaduct. Seven spans. People stop their cars to look."
 
 pub fn give_word(tab: BrowserTab, name: Str, memory: Str) {

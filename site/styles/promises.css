@@ -8,6 +8,9 @@
 .is-owed { color: var(--blue-ink); }
 .is-broken { color: var(--red-ink); }
 
+.stakes { order: -1; width: 100%; margin: 0; padding: 4px 10px; border-radius: 4px; background: #fbf6e8; color: var(--ink); font-size: 0.88rem; line-height: 1.25; list-style: none; }
+.stakes li { margin: 0; }
+
 .your-word { width: 36rem; max-width: 94vw; background: #fbf6e8; color: var(--ink); }
 .your-word h2 { font-style: italic; font-weight: 400; letter-spacing: 0; }
 .your-word .promises { padding: 0; }

@@ -1,8 +1,16 @@
 // The clock and the two choices, while a correction is wet.
 import icons { Icon }
 import ../desk
+import ../rules/standing { Standing }
 
 const hurry_seconds = 15
+
+// Every promise began as owed.
+table fate(standing: Standing) -> Str {
+  :kept   => "kept"
+  :owed   => "owed again"
+  :broken => "broken"
+}
 
 pub view Blotter() {
   live left = desk.seconds_left
@@ -16,12 +24,30 @@ pub view Blotter() {
         "Keep it wet"
       </label>
     </div>
+    if not desk.at_stake.is_empty() { <Stakes/> }
     <button on.click={desk.play(:wipe)}><Icon name={icons.eraser}/>"Wipe it off"</button>
-    <button class="fluid" on.click={desk.play(:let_dry)}>
+    <button
+      class="fluid"
+      aria-describedby={if desk.at_stake.is_empty() { none } else { "stakes" }}
+      on.click={desk.play(:let_dry)}
+    >
       <Icon name={icons.wind}/>"Let it set"
     </button>
     <span class="sr-only" role="status">
       if @left <= hurry_seconds { "The fluid is nearly dry." }
     </span>
   </footer>
+}
+
+view Stakes() {
+  <ul id="stakes" class="stakes" aria-label="If it sets">
+    for promise in desk.at_stake {
+      <li>
+        "Your word to {promise.loss.person.first_name} would be "
+        <b class="is-{promise.standing.name}">{fate(promise.standing)}</b>
+        ": "
+        <i>"“{promise.loss.memory.text}”"</i>
+      </li>
+    }
+  </ul>
 }

@@ -1,12 +1,11 @@
 import test_tabs { css, role, wait }
 import ../steps {
-  correct, give_word, grant, listed, no_doctor, open_line, open_office, promise_ruth, refuse,
+  colins_kit, correct, give_word, grant, listed, no_doctor, open_line, open_office, promise_ruth, refuse,
   set_and_go_home, viaduct, your_word,
 }
 
 with test_tabs
 
-const colins_kit = "They sent me Colin’s kit. There was a spanner in it."
 const shut_pub = "I shut the pub. I sit upstairs, on the side away from the river."
 
 test "the promise that replaced another is the one that stands, and it opens its blank line" {

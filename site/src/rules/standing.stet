@@ -33,3 +33,25 @@ pub fn judge(week: Week) -> List<Judged> {
 
   all
 }
+
+fn once_set(take week: Week) -> Week {
+  week.play(:let_dry) catch _ { panic("only painting is ever refused") }
+  week
+}
+
+// The promises whose standing would change if the wet fluid set, each as it would then be.
+pub fn at_stake(week: Week) -> List<Judged> {
+  // Setting does just what this says to each promise that stands, and nothing to the others.
+  claim result.map(it => it.loss)
+    == week.promises().filter(loss => standing_of(loss, once_set(week)) != standing_of(loss, week))
+  claim every it in result { it.standing == standing_of(it.loss, once_set(week)) }
+
+  later = once_set(week)
+  var changed = List<Judged>()
+  for promise in judge(week) {
+    standing = standing_of(promise.loss, later)
+    if standing != promise.standing { changed.push(Judged { ..promise, standing }) }
+  }
+
+  changed
+}

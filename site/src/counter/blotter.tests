@@ -1,0 +1,70 @@
+import test_tabs { BrowserTab, css }
+import ../steps {
+  colins_kit, correct, give_word, no_doctor, open_entry, open_office, promise_ruth, refuse,
+  set_and_go_home, viaduct, your_word,
+}
+
+with test_tabs
+
+fn notice(tab: BrowserTab) -> List<Text> { tab.texts(css(".blotter .stakes li")) }
+
+fn wipe_off_notice(tab: BrowserTab) -> List<Text> {
+  found = notice(tab)
+  tab.click("Wipe it off")
+  found
+}
+
+test "the notice says what each of Tuesday's corrections would do to Ruth's promise" {
+  tab = promise_ruth()
+  expect notice(tab) == []
+  set_and_go_home(tab)
+  broken = "Your word to Ruth would be broken: “{no_doctor}”"
+  correct(tab, "By one vote", "swimming baths")
+  expect wipe_off_notice(tab) == [broken] and your_word(tab) == ["Ruth Sallow", no_doctor, "owed"]
+  correct(tab, "sells Pear Tree House", "off the market")
+  expect wipe_off_notice(tab) == [broken]
+  correct(tab, "is billeted", "at the Ferryman")
+  expect wipe_off_notice(tab) == []
+  tab.click("Paint it in")
+  expect notice(tab) == ["Your word to Ruth would be kept: “{no_doctor}”"]
+}
+
+test "the notice judges each promise alone, and on Saturday warns of one that's left owing" {
+  set_time_limit(120s)
+  tab = promise_ruth()
+  set_and_go_home(tab)
+  tab.click("Paint it in")
+  give_word(tab, "Dora", colins_kit)
+  set_and_go_home(tab)
+  open_entry(tab, "By one vote")
+  expect tab.has_text(css(".refused + .refusal"), "It would undo the entry of 1958")
+
+  broken = "Your word to Dora would be broken: “{colins_kit}”"
+  tab.click("Paint it in")
+  expect wipe_off_notice(tab) == [broken]
+  correct(tab, "darts final", "stays at the mill")
+  expect wipe_off_notice(tab) == ["Your word to Dora would be kept: “{colins_kit}”"]
+  correct(tab, "is billeted", "at the Ferryman")
+  expect wipe_off_notice(tab) == []
+
+  refuse(tab, days: 3)
+  correct(tab, "is billeted", "at the Ferryman")
+  expect notice(tab) == [broken]
+  tab.click("Let it set")
+  expect your_word(tab) == ["Ruth Sallow", no_doctor, "kept", "Dora Bell", colins_kit, "broken"]
+}
+
+test "a kept promise can be owed again, as the notice says" {
+  tab = open_office()
+  tab.click("Paint it in")
+  give_word(tab, "Clement", viaduct)
+  set_and_go_home(tab)
+  correct(tab, "father’s blessing", "marries Tomasz")
+  set_and_go_home(tab)
+  expect your_word(tab) == ["Clement Baptiste", viaduct, "kept"]
+
+  correct(tab, "sells Pear Tree House", "off the market")
+  expect notice(tab) == ["Your word to Clement would be owed again: “{viaduct}”"]
+  tab.click("Let it set")
+  expect your_word(tab) == ["Clement Baptiste", viaduct, "owed"]
+}
