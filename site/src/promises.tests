@@ -4,7 +4,7 @@ import test_tabs { BrowserTab, css, wait }
 import ./rules/register { Register }
 import ./rules/saving { Saved }
 import ./rules/week { Move, replay }
-import ./steps { correct, open_office }
+import ./steps { correct, load, open_office, save_from_another_tab }
 import ./story/cast
 import ./story/events { Event }
 import ./story/town
@@ -47,17 +47,6 @@ test "each of Monday's corrections shows its history and its whole queue, and wi
   }
 
   expect tried == 14
-}
-
-fn save_from_another_tab(tab: BrowserTab, moves: [Move]) {
-  var saved = Saved()
-  for move in moves { saved.add(move) }
-  tab.store(:unsent, "withy-cross", json.encode(saved))
-}
-
-fn load(tab: BrowserTab, moves: [Move]) {
-  save_from_another_tab(tab, moves)
-  tab.reload()
 }
 
 fn saved_moves(tab: BrowserTab) -> List<Move> {

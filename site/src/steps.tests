@@ -1,5 +1,8 @@
 // What the page tests do and read again and again.
+import json
 import test_tabs { BrowserTab, css, in_row, open_tab }
+import ./rules/saving { Saved }
+import ./rules/week { Move }
 
 pub fn open_office() -> BrowserTab {
   tab = open_tab("/")
@@ -75,4 +78,15 @@ pub fn refuse(tab: BrowserTab, days: Int = 1) {
     tab.click("Say it can’t be done")
     tab.click("Lock up for the night")
   }
+}
+
+pub fn save_from_another_tab(tab: BrowserTab, moves: [Move]) {
+  var saved = Saved()
+  for move in moves { saved.add(move) }
+  tab.store(:unsent, "withy-cross", json.encode(saved))
+}
+
+pub fn load(tab: BrowserTab, moves: [Move]) {
+  save_from_another_tab(tab, moves)
+  tab.reload()
 }

@@ -16,7 +16,7 @@
 .wants-old_ink { background: var(--red-ink); color: #fff; }
 
 .hearing .speech { padding: 10px; }
-.two-lives { display: grid; grid-template-columns: 1fr 1fr; gap: 8px; min-height: 9.2rem; }
+.two-lives { display: grid; grid-template-columns: 1fr 1fr; gap: 8px; min-height: 11.8rem; }
 .life { padding: 7px 10px; border-radius: 6px; font-size: 0.94rem; line-height: 1.22; }
 .memory + .memory { margin-top: 6px; }
 .in-old_ink { background: #e8d9b5; }
@@ -35,3 +35,22 @@
 .last-word { display: flex; align-items: center; justify-content: space-between; gap: 10px; min-height: 2.4rem; padding-left: 6px; }
 .last-word .said { font-size: 1rem; font-weight: 700; line-height: 1.2; }
 .last-word button { flex: none; background: #35504a; color: var(--paper); }
+
+/* Here the blotter sticks to the foot of the counter, where it could cover an answer. */
+@media (min-width: 900px) {
+  .memory { scroll-margin-bottom: 8rem; }
+}
+
+/* The street, the queue and the first memory have to share one small screen. */
+@media (max-width: 600px) {
+  .queue { flex-wrap: nowrap; overflow-x: auto; gap: 0; padding-inline: 4px; scrollbar-color: var(--brass) #0000; scrollbar-width: thin; }
+  .queue [role="tab"] { padding-inline: 4px; }
+  .hearing .floor { padding-top: 4px; }
+  .hearing .speaker figure { grid-template-columns: 44px 1fr; gap: 8px; padding: 0 6px 0 12px; }
+  .hearing figcaption { display: flex; align-items: center; gap: 8px; text-align: left; }
+  .hearing figcaption h2 { flex: none; padding-inline: 8px; }
+  .hearing figcaption p { margin: 0; }
+  .hearing .speech { padding: 6px; }
+  .two-lives { gap: 6px; min-height: 9.2rem; }
+  .life { padding-inline: 8px; }
+}

@@ -26,6 +26,18 @@ pub view Counter() {
     Window.scroll_into_view("glass")
   }
 
+  // The clock is running, so a phone gives up as much of the street as the first memory needs. That
+  // goes for a reload too.
+  task show_first_memory {
+    restart on desk.turn
+
+    if desk.phase != :wet or not Window.matches_media("(max-width: 600px)") { return }
+    plea = desk.pleas.first() else return
+    memory = plea.before.memories.first() else plea.after.memories[0]
+    Window.scroll_into_view("glass")
+    Window.scroll_into_view("memory-{memory.event.name}")
+  }
+
   <section id="counter" class="counter" aria-label="The counter" tabindex="-1">
     match desk.phase {
       :open if desk.turn == 0 and not @has_read_letter => {

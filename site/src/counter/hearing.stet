@@ -1,5 +1,6 @@
 // The queue of people who remember both lives, while the fluid is wet.
 import icons { Icon }
+import page
 import widgets/tabs
 import ../desk
 import ../rules/lives { Account, Plea, Version, Whereabouts }
@@ -36,6 +37,16 @@ pub view Hearing(pleas: List<Plea>) {
   fn call(next: Int) {
     @place = next
     @heard.add(next)
+  }
+
+  // A phone shows only part of a long queue. This scrolls that alone, and not the page.
+  task follow_the_speaker {
+    restart on @place
+
+    await next_draw()
+    first = page.rect("#queue [role=tab]") else return
+    called = page.rect("#queue [aria-selected=true]") else return
+    Window.scroll("queue", (called.x - first.x - 2.0 * called.width).to_int_clamped(0, 100_000), 0)
   }
 
   plea = pleas.get(@place) else return

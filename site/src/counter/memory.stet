@@ -7,7 +7,7 @@ import ../rules/week { Move }
 import ../story/cast
 
 pub view Told(memory: Memory, loss: Loss?) {
-  <div class="memory" role="group">
+  <div id="memory-{memory.event.name}" class="memory" role="group">
     <p><Citation memory={memory}/></p>
     if loss is some(lost) { <Prospect loss={lost}/> }
   </div>
@@ -27,10 +27,12 @@ view Prospect(loss: Loss) {
   live can_mend = desk.game.can_mend(loss)
   live is_promised = desk.game.word == loss
 
-  // Each of the two buttons takes the other's place, and so the focus has to follow.
+  // Each of the two buttons takes the other's place, and so the focus has to follow. The answer
+  // mustn't be left under the blotter.
   fn play(move: Move) {
     desk.play(move)
     Window.focus("word-{loss.memory.event.name}")
+    Window.scroll_into_view("memory-{loss.memory.event.name}")
   }
 
   <div class="prospect" class.mendable={@can_mend}>

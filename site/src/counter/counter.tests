@@ -1,0 +1,77 @@
+import test_tabs { BrowserTab, css }
+import ../rules/week { Move }
+import ../steps { correct, give_word, load, no_doctor, open_office }
+import ../story/events { Event }
+import ../story/people { Person }
+import ../story/town
+
+with test_tabs
+
+fn open_on_a_phone() -> BrowserTab {
+  tab = open_office()
+  tab.resize(360, 640)
+  tab
+}
+
+// The fold is the top of the blotter, which covers the foot of the screen.
+fn expect_street_and_first_memory(tab: BrowserTab, case: Str) {
+  first = tab.texts(css(".citation"))[0]
+  memory = tab.bounding_box(css(".citation", text: first))
+  street = tab.bounding_box(css("#glass"))
+  fold = tab.bounding_box(css(".blotter")).y
+  expect (case, memory.y >= 0.0, memory.y + memory.height <= fold) == (case, true, true)
+  expect (case, street.y + street.height >= 80.0) == (case, true)
+  expect not tab.overflows_horizontally(css("html"))
+}
+
+test "on a phone, each of Monday's corrections opens on its first memory and some of the street" {
+  set_time_limit(240s)
+  found = town.as_found()
+  tab = open_on_a_phone()
+  for at, entry in found.ink {
+    event = entry else continue
+    for wording in found.alternatives(at) {
+      correct(tab, found.wording(event).text, wording.text)
+      expect_street_and_first_memory(tab, wording.text)
+      tab.reload()
+      expect_street_and_first_memory(tab, "reloaded: {wording.text}")
+      tab.click("Wipe it off")
+    }
+  }
+}
+
+fn day(event: Event, to: Person, about: Event) -> List<Move> {
+  [:paint(event), :give_word(to: to, about: about), :let_dry, :go_home]
+}
+
+test "they still show with the longest queue, and with the longest notice" {
+  set_time_limit(120s)
+  tab = open_on_a_phone()
+  load(tab, day(:dora_weds_tomasz, :june, :josie_saved))
+  correct(tab, "By one vote", "river wall")
+  expect tab.count(css(".waiting")) == 11 and tab.count(css(".stakes li")) == 1
+  expect_street_and_first_memory(tab, "the longest queue")
+
+  // Whoever is speaking can be seen in the queue.
+  for _ in 0..10 { tab.click("Next, please") }
+  last = tab.bounding_box(css(".queue [aria-selected=true]"))
+  expect 0.0 <= last.x and last.x + last.width <= 360.0
+
+  var moves: List<Move> = [:close_counter, :go_home]
+  moves += day(:train_caught, :clement, :viaduct_built)
+  moves += day(:dora_bakes, :dora, :sidecar_to_the_sea)
+  moves += day(:house_kept, :clement, :viaduct_built)
+  moves += day(:frank_stays, :nora, :inn_shuts)
+  load(tab, moves)
+  correct(tab, "father’s blessing", "marries Tomasz")
+  expect tab.count(css(".stakes li")) == 4
+  expect_street_and_first_memory(tab, "the longest notice")
+}
+
+test "the answer to a promise shows on a phone" {
+  tab = open_on_a_phone()
+  tab.click("Paint it in")
+  give_word(tab, "Ruth", no_doctor)
+  answer = tab.bounding_box(css(".answer"))
+  expect 0.0 <= answer.y and answer.y + answer.height <= tab.bounding_box(css(".blotter")).y
+}
