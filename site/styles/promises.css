@@ -13,4 +13,4 @@
 
 .your-word { width: 36rem; max-width: 94vw; background: #fbf6e8; color: var(--ink); }
 .your-word h2 { font-style: italic; font-weight: 400; letter-spacing: 0; }
-.your-word .promises { padding: 0; }
+.your-word .promises { margin-bottom: 12px; padding: 0; }

@@ -40,10 +40,10 @@ pub view Blotter() {
 }
 
 view Stakes() {
-  <ul id="stakes" class="stakes" aria-label="If it sets">
+  <ul id="stakes" class="stakes">
     for promise in desk.at_stake {
       <li>
-        "Your word to {promise.loss.person.first_name} would be "
+        "If it sets, your word to {promise.loss.person.first_name} would be "
         <b class="is-{promise.standing.name}">{fate(promise.standing)}</b>
         ": "
         <i>"“{promise.loss.memory.text}”"</i>

@@ -18,7 +18,7 @@ test "the notice says what each of Tuesday's corrections would do to Ruth's prom
   tab = promise_ruth()
   expect notice(tab) == []
   set_and_go_home(tab)
-  broken = "Your word to Ruth would be broken: “{no_doctor}”"
+  broken = "If it sets, your word to Ruth would be broken: “{no_doctor}”"
   correct(tab, "By one vote", "swimming baths")
   expect wipe_off_notice(tab) == [broken] and your_word(tab) == ["Ruth Sallow", no_doctor, "owed"]
   correct(tab, "sells Pear Tree House", "off the market")
@@ -26,7 +26,7 @@ test "the notice says what each of Tuesday's corrections would do to Ruth's prom
   correct(tab, "is billeted", "at the Ferryman")
   expect wipe_off_notice(tab) == []
   tab.click("Paint it in")
-  expect notice(tab) == ["Your word to Ruth would be kept: “{no_doctor}”"]
+  expect notice(tab) == ["If it sets, your word to Ruth would be kept: “{no_doctor}”"]
 }
 
 test "the notice judges each promise alone, and on Saturday warns of one that's left owing" {
@@ -39,11 +39,11 @@ test "the notice judges each promise alone, and on Saturday warns of one that's 
   open_entry(tab, "By one vote")
   expect tab.has_text(css(".refused + .refusal"), "It would undo the entry of 1958")
 
-  broken = "Your word to Dora would be broken: “{colins_kit}”"
+  broken = "If it sets, your word to Dora would be broken: “{colins_kit}”"
   tab.click("Paint it in")
   expect wipe_off_notice(tab) == [broken]
   correct(tab, "darts final", "stays at the mill")
-  expect wipe_off_notice(tab) == ["Your word to Dora would be kept: “{colins_kit}”"]
+  expect wipe_off_notice(tab) == ["If it sets, your word to Dora would be kept: “{colins_kit}”"]
   correct(tab, "is billeted", "at the Ferryman")
   expect wipe_off_notice(tab) == []
 
@@ -64,7 +64,7 @@ test "a kept promise can be owed again, as the notice says" {
   expect your_word(tab) == ["Clement Baptiste", viaduct, "kept"]
 
   correct(tab, "sells Pear Tree House", "off the market")
-  expect notice(tab) == ["Your word to Clement would be owed again: “{viaduct}”"]
+  expect notice(tab) == ["If it sets, your word to Clement would be owed again: “{viaduct}”"]
   tab.click("Let it set")
   expect your_word(tab) == ["Clement Baptiste", viaduct, "owed"]
 }
