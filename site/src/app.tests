@@ -13,7 +13,7 @@ test "the street's signs follow from the register" {
 
 test "a new clerk is met by the letter, but one who has begun isn't" {
   tab = open_tab("/")
-  expect tab.is_visible("To the new clerk")
+  expect tab.is_visible("To the new clerk") and tab.has_text(css(".letter"), "give your word")
   tab.click("Open the counter")
   tab.click("Paint it in")
   tab.click("Wipe it off")

@@ -4,7 +4,7 @@
 .letter svg { width: 100%; height: auto; }
 .letter .signature { color: var(--blue-ink); font-style: italic; text-align: right; }
 
-.floor .letter { box-shadow: 0 3px 10px #0006; rotate: -0.6deg; }
+.floor .letter { padding-block: 10px; box-shadow: 0 3px 10px #0006; font-size: 0.94rem; line-height: 1.25; rotate: -0.6deg; }
 
 dialog:has(.letter) { width: 42rem; max-width: 94vw; background: #fbf6e8; }
 dialog .letter { padding: 0; }

@@ -20,6 +20,13 @@ pub view Letter() {
       <p>
         "There is enough for one a day, until Saturday. It needn’t be the one that they ask for."
       </p>
+      <p>
+        "If a loss can be mended by one correction on a later day, you may "
+        <b>"give your word,"</b>
+        " once with each dab. It sets with the fluid, or goes with the rag. They will forget, so "
+        <b>"Your word"</b>
+        " keeps count: kept while the loss is put right and all concerned are alive, owed while it still could be, and broken after that."
+      </p>
       <p class="signature">"Ivy Quill (Miss), retired"</p>
     </div>
   </article>
