@@ -38,6 +38,17 @@ await test("a correction that's kept wet is still kept wet after a crash", async
   await tab.shows("[role=timer]", ["Dries in 2:00"])
 })
 
+await test("a promise outlasts a crash, both wet and standing", async browser => {
+  let tab = await browser.open()
+  await tab.press("Open the counter", "Paint it in", "Ruth", "Give my word")
+  tab = await crash(browser)
+  await tab.shows(".waiting:has(.has-word) .name", ["Ruth"])
+  await tab.press("Let it set")
+  tab = await crash(browser)
+  await tab.press("Your word")
+  await tab.shows(".promises :is(b, .standing)", ["Ruth Sallow", "owed"])
+})
+
 // A reload in the instant after a move cuts its copy short. Here the copy is stopped for certain.
 await test("a move that was made just as the page reloaded outlasts a crash", async browser => {
   const tab = await browser.open()

@@ -1,6 +1,6 @@
 import random
 import test_tabs { BrowserTab, css, open_tab, role, wait }
-import ./steps { dry_years, open_office }
+import ./steps { dry_years, give_word, no_doctor, open_office, your_word }
 
 with test_tabs
 
@@ -54,6 +54,18 @@ test "time that was counted against one correction doesn't dry the one that take
   a.store(:unsent, "withy-cross", `{"moves":[{"paint":"frank_stays"}]}`)
   wait(2s)
   expect clocks([a, b]) == ["Dries in 1:13", "Dries in 1:15"]
+}
+
+test "a promise that's given in one window starts neither clock over, and stands in both" {
+  set_time_limit(120s)
+  (a, b) = (open_office(), open_office())
+  a.click("Paint it in")
+  wait(20s)
+  give_word(b, "Ruth", no_doctor)
+  wait(5s)
+  expect clocks([a, b]) == ["Dries in 1:40", "Dries in 1:55"]
+  a.click("Let it set")
+  for tab in [a, b] { expect your_word(tab) == ["Ruth Sallow", no_doctor, "owed"] }
 }
 
 // What a player might do in a window, and whether that's using it.

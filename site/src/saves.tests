@@ -1,6 +1,6 @@
 // What's left of a game after a crash. test/crashes.mjs kills a real browser.
 import test_tabs { BrowserTab, css, open_tab }
-import ./steps { entries, open_office }
+import ./steps { entries, no_doctor, open_office, promise_ruth, your_word }
 
 with test_tabs
 
@@ -39,4 +39,28 @@ test "a crash after any press in a week, or in the next, loses nothing" {
     expect (label, game_in(reopened)) == (label, game_in(tab))
     reopened.close()
   }
+}
+
+test "a promise outlasts a crash, wet or standing, and so does taking one back" {
+  set_time_limit(120s)
+  tab = promise_ruth()
+  wet = after_a_crash(tab, "wet")
+  wet.click("Let it set")
+  expect your_word(after_a_crash(wet, "standing")) == ["Ruth Sallow", no_doctor, "owed"]
+
+  tab.click("Take it back")
+  taken_back = after_a_crash(tab, "taken back")
+  taken_back.click("Let it set")
+  expect your_word(taken_back) == []
+}
+
+test "promises are saved as moves, and one that the rules refuse is skipped" {
+  tab = promise_ruth()
+  tab.click("Take it back")
+  monday = `{"moves":[{"paint":"train_caught"},{"give_word":["ruth","josie_dies"]}`
+  expect tab.stored(:unsent, "withy-cross") == monday + `,"take_back_word"]}`
+
+  tab.store(:unsent, "withy-cross", monday + `,{"give_word":["edith","june_born"]},"let_dry"]}`)
+  tab.reload()
+  expect your_word(tab) == ["Ruth Sallow", no_doctor, "owed"] and tab.count(css(".unread")) == 0
 }

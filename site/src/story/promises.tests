@@ -45,6 +45,20 @@ test "a promise that the rules refuse is skipped, and leaves the one before it" 
   expect after([train, to_ruth, :let_dry, :take_back_word]) == after([train, to_ruth, :let_dry])
 }
 
+test "a loss that comes back can be promised again, and both promises stand" {
+  var moves: List<Move> = [train, to_clement, :let_dry, :go_home]
+  moves += [
+    :paint(:dora_weds_tomasz),
+    :let_dry,
+    :go_home,
+    :paint(:house_kept),
+    to_clement,
+    :let_dry,
+  ]
+  expect judge(after(moves)).map(it => (it.given_on.name, it.standing.name))
+    == [("monday", "owed"), ("wednesday", "owed")]
+}
+
 // What follows plays every week that has one promise, and judges it by a plain model. A day with no
 // correction only leaves less time, so there are none.
 data Plain { person: Person, event: Event, is_happy: Bool }
