@@ -54,7 +54,9 @@ pub fn promise_ruth() -> BrowserTab {
 }
 
 // The promises that are showing, each as its person, its memory and its standing.
-pub fn listed(tab: BrowserTab) -> List<Text> { tab.texts(css(".promises :is(b, .citation, .standing)")) }
+pub fn listed(tab: BrowserTab) -> List<Text> {
+  tab.texts(css(".promises :is(b, .citation, .standing)"))
+}
 
 pub fn your_word(tab: BrowserTab) -> List<Text> {
   tab.click("Your word")

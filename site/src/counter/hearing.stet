@@ -93,7 +93,9 @@ view Waiting(plea: Plea, is_heard: Bool) {
       <span class="side wants-{plea.wants.name}">{verb_for(plea.wants)}</span>
     }
     if desk.game.word?.person == plea.person {
-      <span class="has-word" role="img" aria-label="has your word"><Icon name={icons.handshake}/></span>
+      <span class="has-word" role="img" aria-label="has your word">
+        <Icon name={icons.handshake}/>
+      </span>
     }
   </span>
 }

@@ -1,7 +1,7 @@
 import test_tabs { css, role, wait }
 import ../steps {
-  colins_kit, correct, give_word, grant, listed, no_doctor, open_line, open_office, promise_ruth, refuse,
-  set_and_go_home, viaduct, your_word,
+  colins_kit, correct, give_word, grant, listed, no_doctor, open_line, open_office, promise_ruth,
+  refuse, set_and_go_home, viaduct, your_word,
 }
 
 with test_tabs

@@ -1,7 +1,14 @@
 import ./history { History }
 
 fn life_of(person: Person, memories: List<Memory>, starts: Whereabouts = :in_town) -> Life {
-  Life { person, starts, memories, asks_to_keep: "Keep it.", asks_to_wipe: "Wipe it.", answers_promise: "Thanks." }
+  Life {
+    person,
+    starts,
+    memories,
+    asks_to_keep: "Keep it.",
+    asks_to_wipe: "Wipe it.",
+    answers_promise: "Thanks.",
+  }
 }
 
 fn small_cast() -> List<Life> {

@@ -14,6 +14,23 @@ pub spec fn is_told_in(plea: Plea, loss: Loss) -> Bool {
       or (loss.memory.joy < 0 and plea.after.memories.has(loss.memory)))
 }
 
+pub fn told_in_any(pleas: [Plea]) -> List<Loss> {
+  claim every loss: Loss {
+    result.has(loss) == pleas.any(plea => is_told_in(plea, loss))
+  }
+
+  var told = List<Loss>()
+  for at, plea in pleas {
+    invariant every loss: Loss {
+      told.has(loss) == pleas[..at].any(it => is_told_in(it, loss))
+    }
+
+    told.append(told_in(plea))
+  }
+
+  told
+}
+
 pub fn told_in(plea: Plea) -> List<Loss> {
   claim every loss: Loss { result.has(loss) == is_told_in(plea, loss) }
 
@@ -23,11 +40,12 @@ pub fn told_in(plea: Plea) -> List<Loss> {
 }
 
 pub fn Loss.is_put_right(self, cast: [Life], history: [Event?]) -> Bool {
-  claim result == (history.has(some(@memory.event)) == (@memory.joy > 0) and every life in cast {
-    every item in life.memories {
-      if item.event == @memory.event { life.whereabouts(history) is :in_town | :away }
-    }
-  })
+  claim result
+    == (history.has(some(@memory.event)) == (@memory.joy > 0) and every life in cast {
+      every item in life.memories {
+        if item.event == @memory.event { life.whereabouts(history) is :in_town | :away }
+      }
+    })
 
   event = @memory.event
   history.has(some(event)) == (@memory.joy > 0)
@@ -44,7 +62,11 @@ pub spec fn is_mended_by(event: Event, loss: Loss, cast: [Life], register: Regis
 pub fn Loss.has_remedy(self, cast: [Life], register: Register) -> Bool {
   claim result == any event: Event { is_mended_by(event, self, cast, register) }
 
-  for event in Event.all {
+  for at, event in Event.all {
+    invariant every tried: Event {
+      if Int(tried) < at { not is_mended_by(tried, self, cast, register) }
+    }
+
     entries = register.preview(register.patch_for(event)) catch _ { continue }
     if @is_put_right(cast, entries) { return true }
   }

@@ -150,6 +150,7 @@ pub fn Register.paint(edit self, patch: Patch) {
   claim identical(@book, old @book) and @ink == old @ink and @dried == old @dried
   claim if succeeds { @entries()[patch.at] == some(patch.event) }
   claim if succeeds { @wet?.patch == patch }
+  claim if succeeds { @entries() == rewrite(@book, @ink, patch.at, patch.event) }
 
   // Nothing that's dated before the correction changes.
   claim if succeeds {
@@ -181,6 +182,9 @@ pub fn Register.paint(edit self, patch: Patch) {
 
 // The entries as they would read if a patch were painted on. It fails with the Refusal, if any.
 pub fn Register.preview(self, patch: Patch) -> History {
+  claim succeeds == will_take(self, patch)
+  claim if succeeds { result == rewrite(@book, @ink, patch.at, patch.event) }
+
   Patch { at, event } = patch
   if @wet is not none { fail Refusal.still_wet }
   if @is_dry(at) { fail Refusal.already_dry }
@@ -217,6 +221,8 @@ pub fn Register.let_dry(edit self) {
 
 // The register as it would be if any wet fluid were wiped off.
 pub fn Register.once_wiped(self) -> Register {
+  claim identical(result, Register { ..self, wet: none })
+
   var register = copy self
   register.wipe()
   register

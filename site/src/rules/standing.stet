@@ -11,13 +11,21 @@ pub data Judged { key given_on: Weekday, loss: Loss, standing: Standing }
 // Wet fluid counts for nothing, since it may yet be wiped off.
 pub fn standing_of(loss: Loss, week: Week) -> Standing {
   claim (result == :kept) == loss.is_put_right(week.cast, week.register.ink)
-  claim (result == :owed) == (result != :kept
-    and every day in week.diary { day.weekday != :saturday }
-    and any event: Event { is_mended_by(event, loss, week.cast, week.register.once_wiped()) })
+  claim (result == :owed)
+    == (result != :kept
+      and every day in week.diary { day.weekday != :saturday }
+      and any event: Event {
+        is_mended_by(event, loss, week.cast, week.register.once_wiped())
+      })
 
   if loss.is_put_right(week.cast, week.register.ink) { return :kept }
   has_a_day_left = week.diary.size < Weekday.all.size
-  if has_a_day_left and loss.has_remedy(week.cast, week.register.once_wiped()) { :owed } else { :broken }
+  prove has_a_day_left or week.diary[5].weekday == :saturday
+  if has_a_day_left and loss.has_remedy(week.cast, week.register.once_wiped()) {
+    :owed
+  } else {
+    :broken
+  }
 }
 
 pub fn judge(week: Week) -> List<Judged> {
@@ -54,4 +62,31 @@ pub fn at_stake(week: Week) -> List<Judged> {
   }
 
   changed
+}
+
+// A promise is owed only if it has a remedy. Whatever the hour, the clerk can then keep it, by
+// clearing the desk and setting that correction.
+pub proof fn an_owed_promise_can_be_kept(loss: Loss, week: Week, remedy: Event) {
+  require standing_of(loss, week) == :owed
+  require is_mended_by(remedy, loss, week.cast, week.register.once_wiped())
+  claim standing_of(loss, corrected(week, remedy)) == :kept
+}
+
+fn corrected(take week: Week, event: Event) -> Week {
+  claim result.cast == old week.cast
+
+  week.play(:wipe) catch _ {}
+  week.play(:go_home) catch _ {}
+  week.play(:paint(event)) catch _ {}
+  once_set(week)
+}
+
+// Nobody is given a promise that's broken as soon as it stands.
+pub proof fn a_new_promise_is_not_broken(week: Week) {
+  claim if week.word is some(loss) { standing_of(loss, once_set(week)) != :broken }
+}
+
+pub proof fn nothing_is_owed_on_sunday(loss: Loss, week: Week) {
+  require week.phase() == :over
+  claim standing_of(loss, week) != :owed
 }

@@ -2,9 +2,9 @@
 import json { Json }
 import ../story/events { Event }
 import ../story/people { Person }
-import ./history { History, is_first_choice }
+import ./history { History, is_first_choice, rewrite }
 import ./lives { Life, Plea }
-import ./losses { Loss, is_told_in }
+import ./losses { Loss, is_mended_by, is_told_in }
 import ./register { Patch, Register, will_take }
 
 pub table Weekday | title: Str {
@@ -67,6 +67,16 @@ spec fn may_promise(loss: Loss, cast: [Life], register: Register, today: Weekday
     and loss.has_remedy(cast, register.once_dry())
 }
 
+spec fn is_named(loss: Loss, person: Person, event: Event) -> Bool {
+  loss.person == person and loss.memory.event == event
+}
+
+spec fn is_on_offer(person: Person, event: Event, week: Week) -> Bool {
+  any loss: Loss {
+    is_named(loss, person, event) and may_promise(loss, week.cast, week.register, week.today)
+  }
+}
+
 pub fn Week.new(take register: Register, cast: [Life]) -> Week {
   claim identical(result.register, register) and result.cast == cast
   claim result.today == :monday and result.diary.is_empty() and result.wiped.is_empty()
@@ -92,6 +102,10 @@ pub fn Week.this_morning(self) -> History {
 
 // Whether one correction on a later day could put a loss right, once the wet fluid had set.
 pub fn Week.can_mend(self, loss: Loss) -> Bool {
+  claim result
+    == (@today != :saturday
+      and any event: Event { is_mended_by(event, loss, @cast, @register.once_dry()) })
+
   @today != :saturday and loss.has_remedy(@cast, @register.once_dry())
 }
 
@@ -129,6 +143,10 @@ pub fn Week.play(edit self, move: Move) {
     succeeds == will_take(was, was.patch_for(event))
   } else {
     succeeds
+  }
+
+  claim if succeeds and move is :paint(event) and old @phase() == :open {
+    @register.entries() == rewrite(was.book, was.ink, was.patch_for(event).at, event)
   }
 
   // Painting writes the event that was chosen, and leaves it wet.
@@ -189,6 +207,13 @@ pub fn Week.play(edit self, move: Move) {
     @diary == old @diary
   }
 
+  // Setting is the only way for a promise to stand, and nothing takes one away after that.
+  claim if move == :let_dry and old @word is some(loss) {
+    @promises() == old @promises() + [loss]
+  } else {
+    @promises() == old @promises()
+  }
+
   // Only going home brings the next day, or ends the week.
   claim if move != :go_home or old @phase() != :closed {
     @today == old @today and @is_over == old @is_over
@@ -205,10 +230,8 @@ pub fn Week.play(edit self, move: Move) {
 
   // A promise that may be made replaces any other. One that may not leaves the other in place.
   claim if move is :give_word(person, event) {
-    if any loss: Loss {
-      (loss.person, loss.memory.event) == (person, event) and may_promise(loss, @cast, was, @today)
-    } {
-      @word is some(given) and (given.person, given.memory.event) == (person, event)
+    if is_on_offer(person, event, old self) {
+      @word is some(given) and is_named(given, person, event)
     } else {
       @word == old @word
     }
@@ -223,7 +246,9 @@ pub fn Week.play(edit self, move: Move) {
       @register.wipe()
       @word = none
     }
-    (:wet, :give_word(person, event)) => @give_word(person, event)
+    (:wet, :give_word(person, event)) => {
+      if @on_offer(person, event) is some(loss) { @word = loss }
+    }
     (:wet, :take_back_word) => @word = none
     (:wet, :let_dry) | (:open, :close_counter) => @close_counter()
     (:closed, :go_home) => @go_home()
@@ -231,12 +256,16 @@ pub fn Week.play(edit self, move: Move) {
   }
 }
 
-fn Week.give_word(edit self, person: Person, event: Event) {
+// The loss that a promise names, if it's one that may be promised.
+fn Week.on_offer(self, person: Person, event: Event) -> Loss? {
   proved require @phase() == :wet
+  claim (result is not none) == is_on_offer(person, event, self)
+  claim if result is some(loss) {
+    is_named(loss, person, event) and may_promise(loss, @cast, @register, @today)
+  }
 
-  told = @pleas().flat_map(losses.told_in)
-  named = told.filter(loss => loss.person == person and loss.memory.event == event)
-  if named.first_where(loss => @can_mend(loss)) is some(loss) { @word = loss }
+  told = losses.told_in_any(@pleas())
+  told.first_where(loss => loss.person == person and loss.memory.event == event and @can_mend(loss))
 }
 
 fn Week.close_counter(edit self) {

@@ -69,7 +69,12 @@ test "every week that could have been saved from the first edition still leaves 
   set_time_limit(120s)
   known = Set.of(lines.flat_map(line => line.map(it => it.0)))
   corrections: List<Event> = [:quill_appointed]
-  monday = Game { corrections, events: model_town(corrections, []), week: Week(town.as_found(), cast.everyone) }
+  monday = Game {
+    corrections,
+    events: model_town(corrections, []),
+    week: Week(town.as_found(), cast.everyone),
+  }
+
   expect_same_town(monday, known)
 
   // Games that reach one town, by the same corrections in another order, go on in the same way.
