@@ -19,16 +19,7 @@ pub fn told_in_any(pleas: [Plea]) -> List<Loss> {
     result.has(loss) == pleas.any(plea => is_told_in(plea, loss))
   }
 
-  var told = List<Loss>()
-  for at, plea in pleas {
-    invariant every loss: Loss {
-      told.has(loss) == pleas[..at].any(it => is_told_in(it, loss))
-    }
-
-    told.append(told_in(plea))
-  }
-
-  told
+  pleas.flat_map(told_in)
 }
 
 pub fn told_in(plea: Plea) -> List<Loss> {

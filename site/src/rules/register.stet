@@ -230,6 +230,9 @@ pub fn Register.once_wiped(self) -> Register {
 
 // The register as it would be if any wet fluid dried.
 pub fn Register.once_dry(self) -> Register {
+  claim result.wet is none and result.ink == @entries() and identical(result.book, @book)
+  claim result.dried == if @wet is some(wet) { @dried + [wet.patch] } else { @dried }
+
   var register = copy self
   register.let_dry()
   register
