@@ -10,6 +10,6 @@ dialog:has(.letter) { width: 42rem; max-width: 94vw; background: #fbf6e8; }
 dialog .letter { padding: 0; }
 
 @media (max-width: 600px) {
-  .letter { display: block; }
+  .letter { display: block; font-size: 0.94rem; line-height: 1.25; }
   .letter svg { float: right; width: 60px; margin-left: 10px; }
 }

@@ -75,3 +75,9 @@ test "the answer to a promise shows on a phone" {
   answer = tab.bounding_box(css(".answer"))
   expect 0.0 <= answer.y and answer.y + answer.height <= tab.bounding_box(css(".blotter")).y
 }
+
+test "the letter is read again from its top on a phone" {
+  tab = open_on_a_phone()
+  tab.click("How it works")
+  expect tab.bounding_box(css(".letter h2")).y >= tab.bounding_box(css("dialog")).y
+}
