@@ -6,7 +6,7 @@ The town has sixteen people and 566 possible histories. It's a page of HTML and 
 
 ## How to play
 
-- **Paint it in** writes what the visitor asks for. You can paint any entry that's marked *correct* instead, and there's often a kinder way. Open an entry to follow its causes back, or read Miss Quill's note. A wording that won't take says so, and why, before you press it.
+- **Paint it in** writes what the visitor asks for. You can paint any entry that's marked *correct* instead, and there's often a kinder way. Open an entry to follow its causes back, or read Miss Quill's note. A wording that won't take says so, and why, before you press it, and so does **Paint it in**.
 - **Hear the queue** while the fluid is wet. It dries by itself in 30 seconds, plus 15 for each person who comes. The clock stops if you tick **Keep it wet**, read the letter or **Your word**, or look at another tab, and starts over on a reload. Any memory in a plea opens its line in the register.
 - **With several windows,** the clock runs only in the one that you last opened, reloaded, clicked, tapped or pressed a key in. In any other it stands still, even once that one is closed, and goes on from there when you use it. If two open at the same instant, both may stand until you use one.
 - **Wipe it off** as often as you like. One correction a day may **set**.
@@ -27,7 +27,7 @@ A *loss* is a memory told in a plea: a happy one from the old ink, or an unhappy
 
 The game is saved in your browser. A promise is a move like any other, and a saved one that the rules refuse is skipped. A move, or a tick in **Keep it wet**, outlasts a crash that comes two seconds or more after it. Only **Begin again** throws a game away, and that week never comes back. In a browser that won't save, you can still play until you leave the page.
 
-A game that an older page saved carries over by itself, unless this page has saved one already. **An older page can't read the new saves,** so after a rollback, or in a tab that was left open, it shows a new game. Yours is still there for this page.
+A game that an older page saved carries over by itself, unless this page has saved one already. **An older page can't read the new saves,** so after a rollback, or in a tab that was left open, it shows a new game. Yours is still there for this page. The exception is the page from just before promises, which shares this one's save. It says that it can't read a game in which you've given your word, and **a move made there replaces that game,** so reload any tab that's still open on it.
 
 To run it, with Node 22.15 or later:
 
@@ -50,6 +50,10 @@ These are proved for any book of entries, and not just this town's. The page mak
 | Dry is permanent | No move, or list of moves, takes a dry correction out of the register, or hides it under a wet one. Adding a move to a saved game leaves the earlier ones as they were. | `Register`, `Week.play`, `replay`, `Saved` |
 | One a day | No more than one correction dries in a day, and no day ends with one wet. | `Week`, `Week.play`, `replay` |
 | The ledger is complete | Before they're filtered, its rows are every line in order. Just the changed ones are marked wet, and just the dry ones dry. Every correction that would take is among its line's other wordings, and that line is marked *correct*. | `rows`, `Register.alternatives` |
+| Your word goes only where it may | A promise is taken just if it's to someone who's pleading, for a loss in their plea that one correction on a later day would put right. It replaces any other on that fluid, and one that's refused leaves the other in place. | `Week`, `Week.play`, `Week.can_mend`, `told_in`, `Loss` |
+| A promise changes nothing else | Giving your word or taking it back changes nothing else in the week. Wiping drops that promise and leaves those that stand. Setting adds it after them, and no move takes one away. | `Week.play` |
+| Promises are judged truly | Each is kept just while its loss is put right in the dry register, and otherwise owed just if a day is left and one correction that would take puts it right. Playing that correction does keep it. None is broken as soon as it stands, or owed on Sunday. | `standing_of`, `judge`, `an_owed_promise_can_be_kept` and the two after it |
+| The notice is true | It has just the standing promises that letting it set would change, each as it would then be. | `at_stake` |
 | Visitors forget | A visitor who's still asking at the end of the day has a reason that holds in the history that dried. | `Visit.outcome` |
 
 Two rules could disagree, if a new correction took away the cause of a dry one. Then the fluid won't take, and the page says which entry is in the way. It's the corrected entry that is permanent: what followed from it can still be changed by another correction. It's proved that the register refuses a correction only for that reason, or because another is wet, the line is dry or says so already, or the wording couldn't follow from what came before, and that the reason it gives is true. Lines with the same date count in the order that they're written, which is only tested.
@@ -60,14 +64,15 @@ For the whole page, it's proved in app.stet that **Begin again** does nothing un
 
 These are only tested:
 
+- **That a broken promise can never be kept.** The rules look one correction ahead, and in another book two corrections might mend what one can't. In Withy Cross they never do. story/promises.tests makes each promise that can be made, in every town, and follows it through all the corrections that could come after, against a plain model. It fails if an edit to the story spoils that.
 - **Saving.** That those functions save what they should, that an older game does carry over, that **Begin again** forgets only the week that it asked about, and that the page replays all that's saved. If a saved game can't be read, the page says so and starts a new one. If two tabs move within a few milliseconds, one move may be lost, even a dry correction, and both then show the same game.
 - **Crashes.** test/crashes.mjs kills a real Chromium. Stet copies each save to the disk, and puts it back after a crash. The page waits up to five seconds for that before it draws, by reading the disk itself. Stet doesn't promise that order, so the script checks it. A tab that's closed within about a twentieth of a second of a move can miss the copy, and a crash in the next minute then loses that move, unless the page has been opened again.
-- **Old games under a new story.** The proofs are about one book, and a saved game is replayed through today's, which skips a move that it refuses. So story/first_edition.tests keeps the causes as they were published, and story/old_saves.tests checks that every week that could be played on them still leaves the same events and dry corrections. You can reword the story, or add lines, but that test fails if an edit would change a saved town. It doesn't cover events that are added later, so freeze a second edition when you publish some.
-- **All that the page shows,** including that it gives the rules the right two histories and the chosen event, and the clock, which window's clock runs, and two tabs at once. promises.tests paints each of Monday's 14 possible corrections, reads back the register and the queue, and wipes it off.
-- **The people and the street.** Which memories they choose, whether they're alive or away, who is in the street (in every town and year), who visits and what they say, the ending's totals, and how the street looks.
+- **Old games under a new story.** The proofs are about one book, and a saved game is replayed through today's, which skips a move that it refuses. So story/first_edition.tests keeps the causes as they were published, and story/old_saves.tests checks that every week that could be played on them still leaves the same events and dry corrections. You can reword the story, or add lines, but that test fails if an edit would change a saved town. It doesn't cover events that are added later, so freeze a second edition when you publish some. Nor does it cover promises, which are skipped if an edit to the memories stops them being losses.
+- **All that the page shows,** including that it gives the rules the right two histories, the chosen event and the chosen loss, that it says why a wording won't take, that a 360 by 640 phone shows the first memory and some of the street, and the clock, which window's clock runs, and two tabs at once. promises.tests paints each of Monday's 14 possible corrections, reads back the register and the queue, and wipes it off.
+- **The people and the street.** Which memories they choose, whether they're alive or away (which putting a loss right depends on), who is in the street (in every town and year), who visits and what they say, the ending's totals, and how the street looks.
 - **That the story holds together.** An entry is on the record of everyone whom it names. In all 566 histories, nothing happens to someone who's unborn or dead, and each visitor is alive and has something to ask. Each entry that a correction rewrites gives a reason that changed with it. Whether the prose makes sense in every one of them isn't checked.
 
-It isn't proved that the page never panics. That each event has a wording, that each person has a life, and that Miss Quill's own correction takes are checked as it runs, and tested.
+It isn't proved that the page never panics, and the claims on a week assume that working out its pleas doesn't. That each event has a wording, that each person has a life, and that Miss Quill's own correction takes are checked as it runs, and tested.
 
 ## The code
 
@@ -82,7 +87,7 @@ It isn't proved that the page never panics. That each event has a wording, that 
 
 The page uses Stet's look, tabs, dialogs, tooltips, list keys and icons. It leaves these parts:
 
-- **data_table:** the register is a list of sentences that open in place, and must stay in order of date.
+- **data_table:** the register is a list of sentences that open in place, and must stay in order of date. **Your word** is a list of at most five, oldest first.
 - **diff_view:** a changed entry is replaced whole, on a dab of fluid, so marking words would mislead.
 - **tree_view:** causes are shared between entries, so they're links within the book and not a tree.
 - **zoomable:** the street is one long strip, which a phone scrolls sideways.
