@@ -22,6 +22,10 @@ A *loss* is a memory told in a plea: a happy one from the old ink, or an unhappy
 - A standing promise is *kept* while its loss is put right in the dry register. Otherwise it's *owed* if one correction, on a day whose correction you still have, would put it right, and else *broken*. Each is judged alone, and a kept one can be lost again. If you then promise the same thing again, both promises stand.
 - **Your word** lists the standing promises, oldest first, and each opens its line in the register. On a morning when nobody comes, the owed ones are on the counter. Sunday tells each as kept or broken.
 - While fluid is wet, a notice by **Let it set** names each standing promise that setting would change, and what it would become. It never stops you.
+- **If setting would break a standing promise,** owed or kept, the person you gave it to is first at the counter, ahead even of the day's visitor. Several come in the order of those promises, oldest first, and each comes once. The rest follow in their usual order.
+- With their plea you see a reminder of each such promise, oldest first: "You gave Ruth your word on Monday. This would break it." The promised memory goes with it, and opens its line in the register. The thought is your own. They don't remember, and plead as they would have anyway, even to keep the fluid.
+- A promise that would be kept, be owed again or stay as it is moves nobody and brings no reminder. Nor does the one on the wet fluid.
+- **Someone whose record the fluid doesn't change still doesn't come,** even if it would break your word to them, since only people whose records differ come to plead. That happens when a correction takes away the last way to mend their loss, or uses up Saturday. Then only the notice warns you.
 
 ### Saving and running
 
