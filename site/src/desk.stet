@@ -3,6 +3,7 @@ import json
 import storage
 import ./last_used
 import ./older_saves
+import ./rules/queue
 import ./rules/register { Refusal }
 import ./rules/saving { Saved }
 import ./rules/standing
@@ -40,9 +41,10 @@ pub live phase = @game.phase()
 pub live visit = visits.caller(visitors.everyone, @game.today, @game.this_morning())
 pub live promises = standing.judge(@game)
 pub live at_stake = standing.at_stake(@game)
+pub live pleas = queue.let_down_first(@arrivals, @at_stake)
 
 // The visitor is at the counter already, and those in the corrected entry are next to arrive.
-pub live pleas = @game.pleas()
+live arrivals = @game.pleas()
   .sorted_by(plea => (plea.person != @visit?.person, not @first_concerned.has(plea.person)))
 
 live first_concerned = @register.wet.map(wet => cast.concerned(wet.patch.event)) else []
