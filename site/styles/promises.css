@@ -14,3 +14,20 @@
 .your-word { width: 36rem; max-width: 94vw; background: #fbf6e8; color: var(--ink); }
 .your-word h2 { font-style: italic; font-weight: 400; letter-spacing: 0; }
 .your-word .promises { margin-bottom: 12px; padding: 0; }
+
+.reminders { margin: 0; padding: 4px 10px; border-left: 4px solid var(--brass); border-radius: 4px; background: #14201d; color: var(--paper); font-size: 0.94rem; line-height: 1.22; list-style: none; }
+.reminders li { margin: 0; }
+.reminders li + li { margin-top: 4px; }
+.reminders p { margin: 0; color: var(--brass); font-style: italic; font-weight: 700; }
+
+/* A reminder has to share a phone's screen with the street, the first memory and the notice. */
+@media (max-width: 600px) {
+  .hearing .floor:has(.reminders) { gap: 0; padding-top: 0; }
+  .reminders { margin-inline: -10px; padding: 3px 4px; border-left-width: 2px; border-radius: 0; font-size: 0.88rem; }
+  .reminders li + li { margin-top: 2px; }
+
+  /* Under a long notice it's smaller, and the window's controls go above the street, to scroll away first. */
+  .office:has(.stakes li + li):has(.stakes .is-broken) .window { display: flex; flex-direction: column-reverse; }
+  .office:has(.stakes li + li) .reminders { font-size: 0.8rem; }
+  .office:has(.stakes li + li) .reminders p { font-weight: 400; }
+}

@@ -1,6 +1,6 @@
 import test_tabs { BrowserTab, css }
 import ../rules/week { Move }
-import ../steps { correct, give_word, load, no_doctor, open_office }
+import ../steps { correct, give_word, load, no_doctor, open_office, set_and_go_home }
 import ../story/events { Event }
 import ../story/people { Person }
 import ../story/town
@@ -14,12 +14,17 @@ fn open_on_a_phone() -> BrowserTab {
 }
 
 // The fold is the top of the blotter, which covers the foot of the screen.
-fn expect_street_and_first_memory(tab: BrowserTab, case: Str) {
-  first = tab.texts(css(".citation"))[0]
-  memory = tab.bounding_box(css(".citation", text: first))
+fn expect_street_and_first_memory(tab: BrowserTab, case: Str, reminders: Int = 0) {
+  memory = tab.bounding_boxes(css(".memory .citation"))[0]
   street = tab.bounding_box(css("#glass"))
   fold = tab.bounding_box(css(".blotter")).y
   expect (case, memory.y >= 0.0, memory.y + memory.height <= fold) == (case, true, true)
+  expect (case, tab.count(css(".reminders li"))) == (case, reminders)
+  if reminders > 0 {
+    box = tab.bounding_box(css(".reminders"))
+    expect (case, box.y >= 0.0, box.y + box.height <= fold) == (case, true, true)
+  }
+
   expect (case, street.y + street.height >= 80.0) == (case, true)
   expect not tab.overflows_horizontally(css("html"))
 }
@@ -50,7 +55,7 @@ test "they still show with the longest queue, and with the longest notice" {
   load(tab, day(:dora_weds_tomasz, :june, :josie_saved))
   correct(tab, "By one vote", "river wall")
   expect tab.count(css(".waiting")) == 11 and tab.count(css(".stakes li")) == 1
-  expect_street_and_first_memory(tab, "the longest queue")
+  expect_street_and_first_memory(tab, "the longest queue", reminders: 1)
 
   // Whoever is speaking can be seen in the queue.
   for _ in 0..10 { tab.click("Next, please") }
@@ -65,7 +70,34 @@ test "they still show with the longest queue, and with the longest notice" {
   load(tab, moves)
   correct(tab, "father’s blessing", "marries Tomasz")
   expect tab.count(css(".stakes li")) == 4
-  expect_street_and_first_memory(tab, "the longest notice")
+  expect_street_and_first_memory(tab, "the longest notice", reminders: 1)
+}
+
+test "Ruth's reminder shows with them" {
+  tab = open_on_a_phone()
+  tab.click("Paint it in")
+  give_word(tab, "Ruth", no_doctor)
+  set_and_go_home(tab)
+  correct(tab, "By one vote", "swimming baths")
+  expect_street_and_first_memory(tab, "painted", reminders: 1)
+  tab.reload()
+  expect_street_and_first_memory(tab, "reloaded", reminders: 1)
+}
+
+test "so do the longest reminder, and the most that one person can bring" {
+  set_time_limit(120s)
+  tab = open_on_a_phone()
+  var moves = day(:dora_weds_tomasz, :june, :josie_saved)
+  load(tab, moves + [:paint(:house_kept), :let_dry, :go_home, :paint(:vote_for_wall)])
+  expect_street_and_first_memory(tab, "the longest reminder", reminders: 1)
+
+  moves = day(:train_caught, :clement, :viaduct_built)
+  moves += day(:dora_bakes, :dora, :sidecar_to_the_sea)
+  moves += day(:house_kept, :clement, :viaduct_built)
+  moves += [:paint(:vote_for_baths), :let_dry, :go_home, :close_counter, :go_home]
+  load(tab, moves + [:paint(:petition_arrives)])
+  expect tab.count(css(".stakes li")) == 3
+  expect_street_and_first_memory(tab, "two reminders", reminders: 2)
 }
 
 test "the answer to a promise shows on a phone" {

@@ -7,6 +7,7 @@ import ../rules/lives { Account, Plea, Version, Whereabouts }
 import ../rules/losses { Loss }
 import ./memory { Told }
 import ./portrait { Mood, Portrait }
+import ./reminders { Reminders }
 import ./speaker { Speaker }
 
 table mood_for(wants: Version) -> Mood {
@@ -65,7 +66,8 @@ pub view Hearing(pleas: List<Plea>) {
         if pleas.get(i) is some(waiting) { <Waiting plea={waiting} is_heard={@heard.has(i)}/> }
       }
     </tabs.Tabs>
-    <tabs.Panel id="queue" class="floor">
+    <tabs.Panel id="queue" class="floor" aria-live="polite">
+      <Reminders person={plea.person}/>
       <Speaker
         person={plea.person}
         mood={mood_for(plea.wants)}

@@ -7,6 +7,11 @@ fn lets_down(promise: Judged, person: Person) -> Bool {
   promise.standing == :broken and promise.loss.person == person
 }
 
+// What the clerk is reminded of while someone pleads.
+pub fn reminders(person: Person, notice: [Judged]) -> List<Judged> {
+  notice.filter(it => lets_down(it, person))
+}
+
 // Those who'd be let down come first, by the oldest promise that would break. Nobody is added, since
 // only people whose records differ come to plead.
 pub fn let_down_first(pleas: [Plea], notice: [Judged]) -> List<Plea> {
