@@ -28,10 +28,21 @@ pub fn standing_of(loss: Loss, week: Week) -> Standing {
   }
 }
 
+// Each names the day on which it was given, and the oldest is first.
+spec fn are_dated(promises: [Judged], week: Week) -> Bool {
+  promises.all(it => week.diary.get(Int(it.given_on))?.promise == some(it.loss))
+    and every later in 0..promises.size {
+      every earlier in 0..later {
+        Int(promises[earlier].given_on) < Int(promises[later].given_on)
+      }
+    }
+}
+
 pub fn judge(week: Week) -> List<Judged> {
   // Every promise that stands is there, oldest first, and each is judged alone.
   claim result.map(it => it.loss) == week.promises()
   claim every it in result { it.standing == standing_of(it.loss, week) }
+  claim are_dated(result, week)
 
   var all = List<Judged>()
   for day in week.diary {
@@ -53,10 +64,17 @@ pub fn at_stake(week: Week) -> List<Judged> {
   claim result.map(it => it.loss)
     == week.promises().filter(loss => standing_of(loss, once_set(week)) != standing_of(loss, week))
   claim every it in result { it.standing == standing_of(it.loss, once_set(week)) }
+  claim are_dated(result, week)
 
   later = once_set(week)
   var changed = List<Judged>()
-  for promise in judge(week) {
+  promises = judge(week)
+  for at, promise in promises {
+    invariant are_dated(changed, week)
+    invariant every it in changed {
+      every next in at..promises.size { Int(it.given_on) < Int(promises[next].given_on) }
+    }
+
     standing = standing_of(promise.loss, later)
     if standing != promise.standing { changed.push(Judged { ..promise, standing }) }
   }
