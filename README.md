@@ -76,7 +76,7 @@ These are only tested:
 - **The people and the street.** Which memories they choose, whether they're alive or away (which putting a loss right depends on), who is in the street (in every town and year), who visits and what they say, the ending's totals, and how the street looks.
 - **That the story holds together.** An entry is on the record of everyone whom it names. In all 566 histories, nothing happens to someone who's unborn or dead, and each visitor is alive and has something to ask. Each entry that a correction rewrites gives a reason that changed with it. Whether the prose makes sense in every one of them isn't checked.
 
-It isn't proved that the page never panics, and the claims on a week assume that working out its pleas doesn't. That each event has a wording, that each person has a life, and that Miss Quill's own correction takes are checked as it runs, and tested.
+It isn't proved that the page never panics. Working out the pleas, and the register once dry, is proved not to, and no claim on a week assumes that either can be done. That each event has a wording, that each person has a life, and that Miss Quill's own correction takes are checked as it runs, and tested.
 
 ## The code
 

@@ -64,7 +64,7 @@ fn Absence.covers(self, history: [Event?], year: Int) -> Bool {
   history.has(some(@since)) and not is_back
 }
 
-fn Life.joy(self, history: [Event?]) -> Int { @record(history).sum(item => item.joy) }
+fn Life.joy(self, history: [Event?]) -> i128 { @record(history).sum(item => i128(item.joy)) }
 
 // Whether some event on this person's record is in one history and not in the other.
 fn Life.differs(self, before: [Event?], after: [Event?]) -> Bool {
@@ -73,9 +73,10 @@ fn Life.differs(self, before: [Event?], after: [Event?]) -> Bool {
   @memories.any(item => before.has(some(item.event)) != after.has(some(item.event)))
 }
 
-// A death is always worth mentioning, even by someone who didn't mind it.
-fn Memory.weight(self) -> Int {
-  if @leaves_them == :dead { 1000 } else { @joy.abs() }
+// The weightiest memory has the lowest rank, since not every grief's opposite fits in an Int. A
+// death is always worth mentioning, even by someone who didn't mind it.
+fn Memory.rank(self) -> Int {
+  if @leaves_them == :dead { -1000 } else if @joy > 0 { -@joy } else { @joy }
 }
 
 fn Life.account(self, history: [Event?], other: [Event?]) -> Account {
@@ -86,7 +87,7 @@ fn Life.account(self, history: [Event?], other: [Event?]) -> Account {
   claim is_own_account(result, self, history, other)
 
   only_here = @record(history).filter(item => not other.has(some(item.event)))
-  var weightiest = only_here.sorted_by(item => -item.weight())
+  var weightiest = only_here.sorted_by(item => item.rank())
   spec ranked = weightiest
   weightiest.truncate(most_memories)
 
@@ -140,6 +141,9 @@ spec fn is_own_plea(plea: Plea, life: Life, before: [Event?], after: [Event?]) -
 }
 
 pub fn pleas(cast: [Life], before: [Event?], after: [Event?]) -> List<Plea> {
+  // The claims on a week speak of its pleas, and would otherwise have to assume this.
+  claim never panics
+
   // Everyone whose record differs comes, once, and nobody else does.
   claim result.map(plea => plea.person)
     == cast.filter(life => life.record(before) != life.record(after)).map(life => life.person)

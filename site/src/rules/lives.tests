@@ -78,3 +78,18 @@ test "people are where their latest birth, death or move left them" {
   expect june.whereabouts([:june_born, :june_studies, :june_in_london]) == :away
   expect june.whereabouts([:june_born, :june_studies, :surgery_opens]) == :in_town
 }
+
+test "pleas are worked out however great the joys and griefs" {
+  (most, least) = (Int.max_value(), Int.min_value())
+  walter = life_of(:walter, [
+    memory(:train_missed, most, "tea"),
+    memory(:train_caught, least, "quiet"),
+    memory(:edith_scholar, -1, "alone"),
+    memory(:finches_wed, 1, "married"),
+    memory(:june_born, least, "father"),
+    memory(:peter_born, most, "godfather"),
+  ])
+  plea = pleas([walter], missed, caught)[0]
+  expect plea.wants == :old_ink and pleas([walter], caught, missed)[0].wants == :wet_fluid
+  expect plea.before.memories.map(item => item.text) == ["tea", "father"]
+}

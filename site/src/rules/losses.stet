@@ -49,6 +49,23 @@ pub spec fn is_mended_by(event: Event, loss: Loss, cast: [Life], register: Regis
     and loss.is_put_right(cast, rewrite(register.book, register.ink, patch.at, event))
 }
 
+// The same, once the wet fluid has dried. This reads the wet register, since a claim on a type that
+// built the dry one would have to assume that there's room for one more dry correction.
+pub spec fn is_mended_once_dry(event: Event, loss: Loss, cast: [Life], register: Register) -> Bool {
+  wet = register.wet else return false
+  at = register.patch_for(event).at
+  if at == register.book.size or not register.book[at].allows(event, wet.entries[..at]) {
+    return false
+  }
+
+  later = rewrite(register.book, wet.entries, at, event)
+  wet.entries[at] != some(event)
+    and every dry in register.dried + [wet.patch] {
+      dry.at != at and later[dry.at] == some(dry.event)
+    }
+    and loss.is_put_right(cast, later)
+}
+
 // Whether one correction that would take would put it right.
 pub fn Loss.has_remedy(self, cast: [Life], register: Register) -> Bool {
   claim result == any event: Event { is_mended_by(event, self, cast, register) }

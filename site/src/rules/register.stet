@@ -230,6 +230,7 @@ pub fn Register.once_wiped(self) -> Register {
 
 // The register as it would be if any wet fluid dried.
 pub fn Register.once_dry(self) -> Register {
+  claim never panics
   claim result.wet is none and result.ink == @entries() and identical(result.book, @book)
   claim result.dried == if @wet is some(wet) { @dried + [wet.patch] } else { @dried }
 

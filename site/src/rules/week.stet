@@ -4,7 +4,7 @@ import ../story/events { Event }
 import ../story/people { Person }
 import ./history { History, is_first_choice, rewrite }
 import ./lives { Life, Plea }
-import ./losses { Loss, is_mended_by, is_told_in }
+import ./losses { Loss, is_mended_by, is_mended_once_dry, is_told_in }
 import ./register { Patch, Register, will_take }
 
 pub table Weekday | title: Str {
@@ -64,7 +64,7 @@ spec fn may_promise(loss: Loss, cast: [Life], register: Register, today: Weekday
   register.wet is not none
     and lives.pleas(cast, register.ink, register.entries()).any(plea => is_told_in(plea, loss))
     and today != :saturday
-    and loss.has_remedy(cast, register.once_dry())
+    and any event: Event { is_mended_once_dry(event, loss, cast, register) }
 }
 
 spec fn is_named(loss: Loss, person: Person, event: Event) -> Bool {
@@ -105,6 +105,13 @@ pub fn Week.can_mend(self, loss: Loss) -> Bool {
   claim result
     == (@today != :saturday
       and any event: Event { is_mended_by(event, loss, @cast, @register.once_dry()) })
+
+  // The claim on a week says the same in these words.
+  claim if @register.wet is not none {
+    result
+      == (@today != :saturday
+        and any event: Event { is_mended_once_dry(event, loss, @cast, @register) })
+  }
 
   @today != :saturday and loss.has_remedy(@cast, @register.once_dry())
 }
