@@ -26,6 +26,7 @@ A *loss* is a memory told in a plea: a happy one from the old ink, or an unhappy
 - With their plea you see a reminder of each such promise, oldest first: "You gave Ruth your word on Monday. This would break it." The promised memory goes with it, and opens its line in the register. The thought is your own. They don't remember, and plead as they would have anyway, even to keep the fluid.
 - A promise that would be kept, be owed again or stay as it is moves nobody and brings no reminder. Nor does the one on the wet fluid.
 - **Someone whose record the fluid doesn't change still doesn't come,** even if it would break your word to them, since only people whose records differ come to plead. That happens when a correction takes away the last way to mend their loss, or uses up Saturday. Then only the notice warns you.
+- On a phone, if the notice has several promises and one would break, the window's controls move above the street, to leave room for the reminders.
 
 ### Saving and running
 
@@ -57,7 +58,8 @@ These are proved for any book of entries, and not just this town's. The page mak
 | Your word goes only where it may | A promise is taken just if it's to someone who's pleading, for a loss in their plea that one correction on a later day would put right. It replaces any other on that fluid, and one that's refused leaves the other in place. | `Week`, `Week.play`, `Week.can_mend`, `told_in`, `Loss` |
 | A promise changes nothing else | Giving your word or taking it back changes nothing else in the week. Wiping drops that promise and leaves those that stand. Setting adds it after them, and no move takes one away. | `Week.play` |
 | Promises are judged truly | Each is kept just while its loss is put right in the dry register, and otherwise owed just if a day is left and one correction that would take puts it right. Playing that correction does keep it. None is broken as soon as it stands, or owed on Sunday. | `standing_of`, `judge`, `an_owed_promise_can_be_kept` and the two after it |
-| The notice is true | It has just the standing promises that letting it set would change, each as it would then be. | `at_stake` |
+| The notice is true | It has just the standing promises that letting it set would change, each as it would then be. They're oldest first, and each has the day on which it was given. | `at_stake` |
+| You face those you'd let down | Given the pleas and the notice, the queue has those same pleas, unchanged, with none lost, added or doubled. Those whose promise the notice calls broken are first, by the oldest such promise, and the rest keep their order. A person's reminders are just those promises of theirs, in the notice's order. | `let_down_first`, `reminders` |
 | Visitors forget | A visitor who's still asking at the end of the day has a reason that holds in the history that dried. | `Visit.outcome` |
 
 Two rules could disagree, if a new correction took away the cause of a dry one. Then the fluid won't take, and the page says which entry is in the way. It's the corrected entry that is permanent: what followed from it can still be changed by another correction. It's proved that the register refuses a correction only for that reason, or because another is wet, the line is dry or says so already, or the wording couldn't follow from what came before, and that the reason it gives is true. Lines with the same date count in the order that they're written, which is only tested.
@@ -72,7 +74,7 @@ These are only tested:
 - **Saving.** That those functions save what they should, that an older game does carry over, that **Begin again** forgets only the week that it asked about, and that the page replays all that's saved. If a saved game can't be read, the page says so and starts a new one. If two tabs move within a few milliseconds, one move may be lost, even a dry correction, and both then show the same game.
 - **Crashes.** test/crashes.mjs kills a real Chromium. Stet copies each save to the disk, and puts it back after a crash. The page waits up to five seconds for that before it draws, by reading the disk itself. Stet doesn't promise that order, so the script checks it. A tab that's closed within about a twentieth of a second of a move can miss the copy, and a crash in the next minute then loses that move, unless the page has been opened again.
 - **Old games under a new story.** The proofs are about one book, and a saved game is replayed through today's, which skips a move that it refuses. So story/first_edition.tests keeps the causes as they were published, and story/old_saves.tests checks that every week that could be played on them still leaves the same events and dry corrections. You can reword the story, or add lines, but that test fails if an edit would change a saved town. It doesn't cover events that are added later, so freeze a second edition when you publish some. Nor does it cover promises, which are skipped if an edit to the memories stops them being losses.
-- **All that the page shows,** including that it gives the rules the right two histories, the chosen event and the chosen loss, that it says why a wording won't take, that a 360 by 640 phone shows the first memory and some of the street, and the clock, which window's clock runs, and two tabs at once. promises.tests paints each of Monday's 14 possible corrections, reads back the register and the queue, and wipes it off.
+- **All that the page shows,** including that it gives the rules the right two histories, the chosen event and the chosen loss, that it orders the queue and draws the reminders from the notice that it shows, that it says why a wording won't take, that a 360 by 640 phone shows the first speaker's reminders, their first memory and some of the street, and the clock, which window's clock runs, and two tabs at once. promises.tests paints each of Monday's 14 possible corrections, reads back the register and the queue, and wipes it off.
 - **The people and the street.** Which memories they choose, whether they're alive or away (which putting a loss right depends on), who is in the street (in every town and year), who visits and what they say, the ending's totals, and how the street looks.
 - **That the story holds together.** An entry is on the record of everyone whom it names. In all 566 histories, nothing happens to someone who's unborn or dead, and each visitor is alive and has something to ask. Each entry that a correction rewrites gives a reason that changed with it. Whether the prose makes sense in every one of them isn't checked.
 
