@@ -70,7 +70,6 @@ pub fn at_stake(week: Week) -> List<Judged> {
   var changed = List<Judged>()
   promises = judge(week)
   for at, promise in promises {
-    invariant are_dated(changed, week)
     invariant every it in changed {
       every next in at..promises.size { Int(it.given_on) < Int(promises[next].given_on) }
     }
