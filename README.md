@@ -42,7 +42,7 @@ To run it, with Node 22.15 or later:
 
 ## The rules that it keeps
 
-These are proved for any book of entries, and not just this town's. The page makes every move through `Week.play`.
+These are proved for any book of entries, and not just this town's. The proofs are about the rules themselves. That the page plays your moves through them, shows their answers and saves your game is only tested, and a move that's lost from a save is lost even if it had dried. See [Where the proofs stop](#where-the-proofs-stop).
 
 | Rule | What's proved | In site/src/rules |
 |-|-|-|
@@ -50,21 +50,26 @@ These are proved for any book of entries, and not just this town's. The page mak
 | The earlier past is safe | A correction changes no entry that's dated before it. | `Week.play`, `Register.paint` |
 | Events need their causes | No event is ever in the register without its causes. A later event survives a correction if its causes hold, and only then. A cause can also be that something didn't happen. | `Week.play`, `Register`, `Line.allows` |
 | Causes have their effects | A later line that was blank, or has lost its event, takes the first of its events whose causes hold. It's blank only if there's none. | `Week.play`, `Register` |
-| Only those affected plead | Given two histories, there's one plea for each person whose record differs, and none for anyone else. Each tells only their own memories, of events in one life and not in the other: at least two of each life, or all that there are, and never nothing at all. They ask in their own words for the happier life, or in a tie for the old one. | `pleas` |
+| Only those affected plead | There's one plea for each person whose record differs between the two histories, and none for anyone else. Each tells only their own memories, of events that are in just one of their two lives. They tell at least two from each life, or all if there are fewer, and nobody comes with nothing to tell. They ask in their own words for the happier life, or in a tie for the old one. | `pleas` |
 | Wiping is exact | Painting and then wiping leaves the register identical, and the day still open. | `wiping_restores_everything`, `Week.play` |
 | Dry is permanent | No move, or list of moves, takes a dry correction out of the register, or hides it under a wet one. Adding a move to a saved game leaves the earlier ones as they were. | `Register`, `Week.play`, `replay`, `Saved` |
 | One a day | No more than one correction dries in a day, and no day ends with one wet. | `Week`, `Week.play`, `replay` |
-| The ledger is complete | Before they're filtered, its rows are every line in order. Just the changed ones are marked wet, and just the dry ones dry. Every correction that would take is among its line's other wordings, and that line is marked *correct*. | `rows`, `Register.alternatives` |
-| Your word goes only where it may | A promise is taken just if it's to someone who's pleading, for a loss in their plea that one correction on a later day would put right. It replaces any other on that fluid, and one that's refused leaves the other in place. | `Week`, `Week.play`, `Week.can_mend`, `told_in`, `Loss` |
+| The register is complete | It lists every line in order, before the page applies your filters and leaves out blank lines. Just the changed lines are marked wet, and just the dry ones dry. Every correction that would take is offered on its line, and that line is marked *correct*. | `rows`, `Register.alternatives` |
+| Your word goes only where it may | You can give your word just to someone who's pleading, for a loss in their plea that one correction on a later day would put right. It replaces any other promise on that fluid, and one that's refused leaves the other in place. | `Week`, `Week.play`, `Week.can_mend`, `told_in`, `Loss` |
 | A promise changes nothing else | Giving your word or taking it back changes nothing else in the week. Wiping drops that promise and leaves those that stand. Setting adds it after them, and no move takes one away. | `Week.play` |
-| Promises are judged truly | Each is kept just while its loss is put right in the dry register, and otherwise owed just if a day is left and one correction that would take puts it right. Playing that correction does keep it. None is broken as soon as it stands, or owed on Sunday. | `standing_of`, `judge`, `an_owed_promise_can_be_kept` and the two after it |
+| Promises are judged truly | A promise is kept just while its loss is put right in the dry register. Otherwise it's owed if you have a day left and one correction would put it right, and setting that correction does keep it. No promise is broken as soon as it stands, or owed on Sunday. | `standing_of`, `judge`, `an_owed_promise_can_be_kept` and the two after it |
 | The notice is true | It has just the standing promises that letting it set would change, each as it would then be. They're oldest first, and each has the day on which it was given. | `at_stake` |
-| You face those you'd let down | Given the pleas and the notice, the queue has those same pleas, unchanged, with none lost, added or doubled. Those whose promise the notice calls broken are first, by the oldest such promise, and the rest keep their order. A person's reminders are just those promises of theirs, in the notice's order. | `let_down_first`, `reminders` |
-| Visitors forget | A visitor who's still asking at the end of the day has a reason that holds in the history that dried. | `Visit.outcome` |
+| Those you'd let down plead first | Of the people who come to plead, those whose promise the notice calls broken are first, by the oldest such promise. The rest keep their order. Nobody loses a turn or gets two, and no plea changes. A person's reminders are just their promises that the notice calls broken, in its order. Nobody is added to the queue, so you can still break your word to someone who doesn't come. | `let_down_first`, `reminders` |
+| Visitors forget | Nobody ends the day still asking for a reason that has been painted out. | `Visit.outcome` |
 
-Two rules could disagree, if a new correction took away the cause of a dry one. Then the fluid won't take, and the page says which entry is in the way. It's the corrected entry that is permanent: what followed from it can still be changed by another correction. It's proved that the register refuses a correction only for that reason, or because another is wet, the line is dry or says so already, or the wording couldn't follow from what came before, and that the reason it gives is true. Lines with the same date count in the order that they're written, which is only tested.
+Two rules could disagree, if a new correction took away the cause of a dry one. Then the fluid won't take, and the page says which entry is in the way. It's the corrected entry that is permanent: what followed from it can still be changed by another correction. The only other reasons to refuse a correction are that another is wet, that the line is dry or says so already, or that the wording couldn't follow from what came before. That's proved, and so is that the register's reason is true. Lines with the same date count in the order that they're written, which is only tested.
 
-For the whole page, it's proved in app.stet that **Begin again** does nothing unless you confirm it, and that nothing writes to the browser's storage except `play`, `keep_wet` and `begin_again` in desk.stet, and `carry_over` in older_saves.stet. That's proved to copy an older save only where it has just found none of this page's, and to remove only one that it has copied. story/cast.stet proves that the people it puts in the street have been born by that year.
+Four more things are proved, outside the rules:
+
+- **Begin again** forgets a game only after you confirm it (app.stet).
+- Only four of the page's functions write to the browser's storage: `play`, `keep_wet`, `begin_again` and `carry_over` (app.stet).
+- An older page's save is carried over only if this page has just found none of its own, and carrying it over removes it only once it's copied (older_saves.stet).
+- The people who are picked for the street in a year have been born by then (story/cast.stet).
 
 ### Where the proofs stop
 
@@ -78,7 +83,7 @@ These are only tested:
 - **The people and the street.** Which memories they choose, whether they're alive or away (which putting a loss right depends on), who is in the street (in every town and year), who visits and what they say, the ending's totals, and how the street looks.
 - **That the story holds together.** An entry is on the record of everyone whom it names. In all 566 histories, nothing happens to someone who's unborn or dead, and each visitor is alive and has something to ask. Each entry that a correction rewrites gives a reason that changed with it. Whether the prose makes sense in every one of them isn't checked.
 
-It isn't proved that the page never panics. Working out the pleas, and the register once dry, is proved not to, and no claim on a week assumes that either can be done. That each event has a wording, that each person has a life, and that Miss Quill's own correction takes are checked as it runs, and tested.
+It isn't proved that the page never panics. Two steps are proved never to: working out the pleas, and working out how the register would read once dry. So the week's rules don't have to assume that either works. Three things are checked as the page runs, and tested: that each event has a wording, that each person has a life, and that Miss Quill's own correction takes.
 
 ## The code
 
