@@ -1,5 +1,28 @@
 # Reviews
 
+## 8 January 2027, second review, at bd88ec4
+
+**No bug was found.** This one looked where the review below didn't, and that one's six questions are still open.
+
+### What was tried
+
+Except where it says otherwise, this was on the built page, in Chromium.
+
+- All 979 ways that a week can end (each town, with each set of dry corrections), against a separate model. Sunday's diary, each person's fate, who was only glimpsed, who's in the street in each of the 46 years, and the causes and names under every entry all agreed. So did the visitor's request and farewell, on one day of each week.
+- In the model alone, every loss that can be told from Monday to Friday. None that's *for good* can be put right by two or three corrections either. I also read the visitors' words and Miss Quill's notes against the towns in which they appear.
+- A week by keyboard alone, the register's filters, and about 4,500 random clicks, keys and resizes, through 38 weeks. There was no error, and no saved move was lost.
+- The clock in real time: the date jumping a day, the page paused for 20 seconds, and **Keep it wet** ticked at 0:01.
+- A save carried over from a real older page (2882f7b) that was still open. With storage blocked or full, changing tab and coming Back.
+- Dark mode, high contrast, large text, and windows as small as 400% zoom leaves them.
+
+### For the owner to decide
+
+1. **The "couldn't be saved" notice hides the clock while it runs.** Block site data, and press **Paint it in**. At 360 by 640 the notice covers the clock, **Keep it wet**, and most of **Wipe it off** and **Let it set**. At 1366 by 768 it covers most of those two buttons. It stays until you press **Dismiss**, and the fluid goes on drying. Should it go elsewhere, or stop the clock?
+2. **Miss Quill can send you to an entry that can't be corrected.** Press **Paint it in** and let it set from Monday to Wednesday, and change nothing on Thursday. Friday's note says that if the town has no doctor, "try the inquiry in 1964". It has none, but Stanley is now a mason, so that line offers no other wording and doesn't say why. The only way left to grant Frank's wish kills him. README.md says that the prose isn't checked in every town. Should the note differ here?
+3. **Dora goes home glad from a correction that kills her son.** Change nothing until Wednesday, follow Miss Quill's note, and set "Dora inherits the bakery, and has her own name painted over the door". Colin is now killed at Aden. She "has forgotten asking", and offers you a cottage loaf. Yet if that's set on Tuesday, she comes on Wednesday to plead about Colin. Should she still want him back?
+4. **On a desktop, the notice can hide what the speaker asks for.** Play the ticket's case 1 at 1280 by 720, 1366 by 768 or 1920 by 950. Ruth's last words and **Next, please** are under the notice until you scroll. Tab puts the focus on that button without bringing it into view.
+5. **Two of README.md's "566 possible histories" can't be reached.** Each needs seven corrections, and a week has six, so a player can see 564. That count is from the model.
+
 ## 8 January 2027, at adc838c
 
 **No bug was found.**
