@@ -1,8 +1,8 @@
 // Facing the person whose promise the wet fluid would break.
 import test_tabs { BrowserTab, css, role }
 import ./steps {
-  call, colins_kit, correct, give_word, no_doctor, open_line, open_office, promise_ruth, refuse,
-  set_and_go_home, speaker, viaduct,
+  call, colins_kit, correct, give_word, no_doctor, open_line, open_office, paint_baths, refuse,
+  set_and_go_home, speaker, tuesday_owing_ruth, viaduct,
 }
 
 with test_tabs
@@ -26,15 +26,7 @@ fn reminder(name: Str, day: Str, memory: Str) -> Text {
   "{name}: You gave {name} your word on {day}. This would break it. {memory}"
 }
 
-fn paint_baths(tab: BrowserTab) { correct(tab, "By one vote", "swimming baths") }
-
 fn keep_house(tab: BrowserTab) { correct(tab, "sells Pear Tree House", "off the market") }
-
-fn tuesday_owing_ruth() -> BrowserTab {
-  tab = promise_ruth()
-  set_and_go_home(tab)
-  tab
-}
 
 fn tuesday_owing_clement() -> BrowserTab {
   tab = open_office()

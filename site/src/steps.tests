@@ -53,6 +53,14 @@ pub fn promise_ruth() -> BrowserTab {
   tab
 }
 
+pub fn tuesday_owing_ruth() -> BrowserTab {
+  tab = promise_ruth()
+  set_and_go_home(tab)
+  tab
+}
+
+pub fn paint_baths(tab: BrowserTab) { correct(tab, "By one vote", "swimming baths") }
+
 // The promises that are showing, each as its person, its memory and its standing.
 pub fn listed(tab: BrowserTab) -> List<Text> {
   tab.texts(css(".promises :is(b, .citation, .standing)"))
