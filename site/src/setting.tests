@@ -1,6 +1,8 @@
 // "Let it set" waits for two seconds after painting.
 import test_tabs { BrowserTab, css, wait }
-import ./steps { dry_years, open_entry, open_office, speaker, tuesday_owing_ruth }
+import ./steps {
+  dry_years, give_word, no_doctor, open_entry, open_office, refuse, speaker, tuesday_owing_ruth,
+}
 
 with test_tabs
 
@@ -49,4 +51,125 @@ test "while it's kept wet, wiping needn't wait, and Enter sets it only after the
   wait(2s)
   tab.press("enter")
   expect dry_years(tab) == ["1929", "1931"]
+}
+
+// How the fluid that's on the page came to be there.
+type Painting = first | after_wiping | in_another_window | in_a_window_not_yet_heard
+
+fn paint(tab: BrowserTab, painting: Painting) {
+  if painting is :after_wiping | :in_a_window_not_yet_heard {
+    tab.click("Paint it in")
+    wait(3s)
+  }
+
+  match painting {
+    :first => tab.click("Paint it in")
+    :after_wiping => {
+      tab.click("Wipe it off")
+      tab.click("Paint it in")
+    }
+    :in_another_window => open_office().click("Paint it in")
+    :in_a_window_not_yet_heard => {
+      moves = `{"moves":[{"paint":"train_caught"},"wipe",{"paint":"train_caught"}]}`
+      tab.store(:unsent, "withy-cross", moves, is_heard: false)
+    }
+  }
+}
+
+// A screen reader clicks with no pointer and no key.
+type Press = mouse | finger | enter | space | screen_reader
+
+fn press(tab: BrowserTab, way: Press, held_for: Duration = 0s) {
+  match way {
+    :mouse => {
+      tab.hover("Let it set")
+      tab.pointer_down()
+      wait(held_for)
+      tab.pointer_up()
+    }
+    :finger => {
+      tab.finger_down("Let it set", 20.0, 20.0)
+      wait(held_for)
+      tab.finger_up()
+    }
+    :enter | :space => {
+      tab.focus("Let it set")
+      tab.key_down(way.name)
+      wait(held_for)
+      if held_for > 0s { tab.key_repeat(way.name) }
+      tab.key_up(way.name)
+    }
+    :screen_reader => tab.fire_event("Let it set", "click")
+  }
+}
+
+fn is_wet(tab: BrowserTab) -> Bool { tab.is_visible("Wipe it off") }
+
+fn looks_unavailable(tab: BrowserTab) -> Bool {
+  tab.attribute("Let it set", "aria-disabled") == "true"
+}
+
+test "however it was painted, no press sets it within two seconds, and any press does after that" {
+  set_time_limit(240s)
+  (painting, way) = (each(Painting.all), each(Press.all))
+  tab = open_office()
+  paint(tab, painting)
+  for pause in [0ms, 700ms, 1250ms] {
+    wait(pause)
+    press(tab, way)
+    expect is_wet(tab) and looks_unavailable(tab)
+  }
+
+  wait(100ms)
+  expect not looks_unavailable(tab)
+  press(tab, way)
+  expect dry_years(tab) == ["1929", "1931"]
+}
+
+test "a press that begins within the two seconds does nothing, even if it ends after them" {
+  set_time_limit(120s)
+  way = each(Press.mouse, Press.finger, Press.enter, Press.space)
+  tab = open_office()
+  tab.click("Paint it in")
+  wait(1900ms)
+  press(tab, way, held_for: 200ms)
+  expect is_wet(tab)
+  press(tab, way)
+  expect dry_years(tab) == ["1929", "1931"]
+}
+
+test "the two seconds run whatever stops the clock, and a promise doesn't start them over" {
+  tab = open_office()
+  tab.click("Paint it in")
+  tab.click("Keep it wet")
+  tab.click("How it works")
+  wait(1900ms)
+  tab.click("Back to work")
+  give_word(tab, "Ruth", no_doctor)
+  expect looks_unavailable(tab)
+  wait(100ms)
+  press(tab, :enter)
+  expect dry_years(tab) == ["1929", "1931"]
+}
+
+test "a reload doesn't wait, but the next correction does" {
+  tab = open_office()
+  tab.click("Paint it in")
+  tab.reload()
+  press(tab, :enter)
+  tab.click("Lock up for the night")
+  tab.click("Paint it in")
+  press(tab, :enter)
+  expect is_wet(tab)
+}
+
+test "the same correction waits again in the next week, however fast this one was played" {
+  tab = open_office()
+  tab.click("Paint it in")
+  wait(2s)
+  tab.click("Wipe it off")
+  refuse(tab, days: 6)
+  for label in ["Begin again", "Forget it all", "Paint it in"] { tab.click(label) }
+  press(tab, :enter)
+  expect is_wet(tab)
 }
