@@ -10,6 +10,7 @@ The town has sixteen people and 566 possible histories. It's a page of HTML and 
 - **Hear the queue** while the fluid is wet. It dries by itself in 30 seconds, plus 15 for each person who comes. The clock stops if you tick **Keep it wet**, read the letter or **Your word**, or look at another tab, and starts over on a reload. Any memory in a plea opens its line in the register.
 - **With several windows,** the clock runs only in the one that you last opened, reloaded, clicked, tapped or pressed a key in. In any other it stands still, even once that one is closed, and goes on from there when you use it. If two open at the same instant, both may stand until you use one.
 - **Wipe it off** as often as you like. One correction a day may **set**.
+- **Let it set** is unavailable for the first two seconds after you paint, in every open window, and a press that begins in that time does nothing. Those are real seconds, which pass even while the clock is stopped. A page that's reloaded or newly opened doesn't wait.
 - The slider on the window shows the street in any year since 1929. To learn who or what is there, point at it, or Tab to the street and use the arrow keys. People who are elsewhere aren't in it, even if no entry says that they left: Frank from 1964 to 1966 if the inquiry blames him, and June in any year if her parents married in London.
 - On Sunday you see what only you remember, and may begin again.
 

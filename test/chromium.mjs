@@ -104,7 +104,7 @@ class Tab {
     for (const label of labels) {
       const control = `[...document.querySelectorAll("button, label")]
         .find(it => it.textContent.trim() === "${label}")`
-      await this.expect(`${control} !== undefined`, true)
+      await this.expect(`${control}?.matches(":not([aria-disabled=true])")`, true)
       await this.evaluate(`${control}.click()`)
     }
   }

@@ -1,6 +1,6 @@
 import random
 import test_tabs { BrowserTab, css, open_tab, role, wait }
-import ./steps { dry_years, give_word, no_doctor, open_office, your_word }
+import ./steps { dry_years, give_word, let_it_set, no_doctor, open_office, your_word }
 
 with test_tabs
 
@@ -64,7 +64,7 @@ test "a promise that's given in one window starts neither clock over, and stands
   give_word(b, "Ruth", no_doctor)
   wait(5s)
   expect clocks([a, b]) == ["Dries in 1:40", "Dries in 1:55"]
-  a.click("Let it set")
+  let_it_set(a)
   for tab in [a, b] { expect your_word(tab) == ["Ruth Sallow", no_doctor, "owed"] }
 }
 

@@ -18,6 +18,9 @@ import ./story/visitors
 const least_drying_seconds = 30
 const seconds_per_plea = 15
 
+// "Let it set" can appear under the finger that has just painted.
+const settling_time = 2s
+
 const game_key = "withy-cross"
 const kept_wet_key = "withy-cross-kept-wet"
 
@@ -49,8 +52,7 @@ live arrivals = @game.pleas()
 
 live first_concerned = @register.wet.map(wet => cast.concerned(wet.patch.event)) else []
 
-// Giving one's word or taking it back isn't a turn, so it leaves the clock and the page in place.
-live turns = @moves.filter(move => move is not :give_word(_, _) | :take_back_word)
+live turns = turns_in(@moves)
 
 // This changes with each turn, whichever tab it's taken in.
 pub live turn = @turns.size
@@ -67,6 +69,15 @@ var seconds_dried = 0
 pub live drying_seconds = least_drying_seconds + seconds_per_plea * @pleas.size
 pub live seconds_left = @drying_seconds - @seconds_dried
 
+// The game as it was once its last turn had settled. Only that game's fluid may be set.
+var settled_turns: List<Move>? = none
+pub live is_settled = @settled_turns == @turns
+
+// Giving one's word or taking it back isn't a turn, so it leaves the clock and the page in place.
+fn turns_in(played: [Move]) -> List<Move> {
+  played.filter(move => move is not :give_word(_, _) | :take_back_word)
+}
+
 task load {
   // What a crash took is put back from the disk as the page opens, and a later read of the disk
   // waits its turn behind that. A disk that never answers mustn't stop the game.
@@ -81,7 +92,21 @@ task load {
 
   // A reload can cut short the last move's copy to the disk. Saving anything copies it all again.
   if @saved.found is not none { keep_wet(@is_kept_wet) }
+
+  // Fluid that's wet as the page opens needn't wait.
+  @settled_turns = @turns
   @is_loaded = true
+}
+
+task settle {
+  restart on @turns
+
+  if @is_settled { return }
+
+  // Another week can come to the same turns, and they have to settle again.
+  @settled_turns = none
+  await sleep(settling_time)
+  @settled_turns = @turns
 }
 
 task dry_slowly {
@@ -106,7 +131,11 @@ pub fn pick_up(paper: Paper) { @in_hand = paper }
 
 pub fn put_down() { @in_hand = none }
 
-pub fn play(move: Move) { @saved.change(it => it.add(move)) }
+// The wait is judged by the newest save, since another window may have painted only just now.
+pub fn play(move: Move) {
+  settled = @settled_turns
+  @saved.change(it => if move != :let_dry or settled == turns_in(it.moves) { it.add(move) })
+}
 
 // Forgets the game that has these moves. Another tab may have begun a newer one, which is kept.
 pub fn begin_again(finished: [Move]) {

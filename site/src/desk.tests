@@ -1,5 +1,7 @@
 import test_tabs { BrowserTab, TabStorageArea, css, role, wait }
-import ./steps { correct, entries, grant, open_entry, open_office, refuse, set_and_go_home, years }
+import ./steps {
+  correct, entries, grant, let_it_set, open_entry, open_office, refuse, set_and_go_home, years,
+}
 
 with test_tabs
 
@@ -113,6 +115,7 @@ test "the game can be played in a browser that won't save it" {
   tab = open_office()
   tab.set_storage_full(true)
   tab.click("Paint it in")
+  wait(2s)
   tab.press_in("Let it set", "enter")
   expect tab.is_visible("has forgotten asking")
 }
@@ -151,7 +154,7 @@ test "a correction that won't take isn't saved" {
 test "two tabs that take turns add to one list of moves" {
   (tab, other) = (open_office(), open_office())
   tab.click("Paint it in")
-  other.click("Let it set")
+  let_it_set(other)
   tab.click("Lock up for the night")
   other.click("Say it can’t be done")
   expect saved_text(tab)

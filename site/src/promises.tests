@@ -4,7 +4,7 @@ import test_tabs { BrowserTab, css, wait }
 import ./rules/register { Register }
 import ./rules/saving { Saved }
 import ./rules/week { Move, replay }
-import ./steps { correct, load, open_office, save_from_another_tab }
+import ./steps { correct, let_it_set, load, open_office, save_from_another_tab }
 import ./story/cast
 import ./story/events { Event }
 import ./story/town
@@ -62,7 +62,7 @@ test "Monday's correction is still dry after a thousand moves, and Tuesday's can
   tab = open_office()
   load(tab, moves)
   tab.click("Paint it in")
-  tab.click("Let it set")
+  let_it_set(tab)
   tab.reload()
   expect tab.texts(css(".mark-dry_patch .date b")) == ["1929", "1952", "1958"]
   expect saved_moves(tab) == moves + [:paint(:house_to_clement), :let_dry]

@@ -1,6 +1,6 @@
 // What's left of a game after a crash. test/crashes.mjs kills a real browser.
 import test_tabs { BrowserTab, css, open_tab }
-import ./steps { entries, no_doctor, open_office, promise_ruth, your_word }
+import ./steps { entries, let_it_set, no_doctor, open_office, promise_ruth, your_word }
 
 with test_tabs
 
@@ -33,7 +33,7 @@ test "a crash after any press in a week, or in the next, loses nothing" {
 
   tab = open_office()
   for at, label in presses {
-    tab.click(label)
+    if label == "Let it set" { let_it_set(tab) } else { tab.click(label) }
     reopened = after_a_crash(tab, "crash {at}")
     if reopened.is_visible("Open the counter") { reopened.click("Open the counter") }
     expect (label, game_in(reopened)) == (label, game_in(tab))
@@ -45,12 +45,12 @@ test "a promise outlasts a crash, wet or standing, and so does taking one back" 
   set_time_limit(120s)
   tab = promise_ruth()
   wet = after_a_crash(tab, "wet")
-  wet.click("Let it set")
+  let_it_set(wet)
   expect your_word(after_a_crash(wet, "standing")) == ["Ruth Sallow", no_doctor, "owed"]
 
   tab.click("Take it back")
   taken_back = after_a_crash(tab, "taken back")
-  taken_back.click("Let it set")
+  let_it_set(taken_back)
   expect your_word(taken_back) == []
 }
 

@@ -1,6 +1,6 @@
 // What the page tests do and read again and again.
 import json
-import test_tabs { BrowserTab, css, in_row, open_tab }
+import test_tabs { BrowserTab, css, in_row, open_tab, wait }
 import ./rules/saving { Saved }
 import ./rules/week { Move }
 
@@ -78,8 +78,13 @@ pub fn grant(tab: BrowserTab) {
   set_and_go_home(tab)
 }
 
-pub fn set_and_go_home(tab: BrowserTab) {
+pub fn let_it_set(tab: BrowserTab) {
+  wait(2s)
   tab.click("Let it set")
+}
+
+pub fn set_and_go_home(tab: BrowserTab) {
+  let_it_set(tab)
   tab.click("Lock up for the night")
 }
 

@@ -24,7 +24,7 @@
 .counter > footer button { min-height: 42px; border: 0; background: #dcc9a0; color: var(--ink); font-size: 1rem; }
 .counter > footer :is(.fluid, .brush) { background: var(--fluid); color: var(--blue-ink); }
 .counter > footer button:hover { box-shadow: 0 0 0 2px var(--brass); }
-.counter > footer .brush.refused { background: #ffffff1f; box-shadow: none; color: #dcc9a0; cursor: not-allowed; }
+.counter > footer :is(.brush.refused, [aria-disabled="true"]) { background: #ffffff1f; box-shadow: none; color: #dcc9a0; cursor: not-allowed; }
 .counter > footer .refusal { order: -1; }
 
 .wetness {

@@ -1,7 +1,7 @@
 import test_tabs { BrowserTab, css }
 import ../steps {
-  colins_kit, correct, give_word, no_doctor, open_entry, open_office, promise_ruth, refuse,
-  set_and_go_home, viaduct, your_word,
+  colins_kit, correct, give_word, let_it_set, no_doctor, open_entry, open_office, promise_ruth,
+  refuse, set_and_go_home, viaduct, your_word,
 }
 
 with test_tabs
@@ -50,7 +50,7 @@ test "the notice judges each promise alone, and on Saturday warns of one that's 
   refuse(tab, days: 3)
   correct(tab, "is billeted", "at the Ferryman")
   expect notice(tab) == [broken]
-  tab.click("Let it set")
+  let_it_set(tab)
   expect your_word(tab) == ["Ruth Sallow", no_doctor, "kept", "Dora Bell", colins_kit, "broken"]
 }
 
@@ -65,6 +65,6 @@ test "a kept promise can be owed again, as the notice says" {
 
   correct(tab, "sells Pear Tree House", "off the market")
   expect notice(tab) == ["If it sets, your word to Clement would be owed again: “{viaduct}”"]
-  tab.click("Let it set")
+  let_it_set(tab)
   expect your_word(tab) == ["Clement Baptiste", viaduct, "owed"]
 }

@@ -1,5 +1,5 @@
 import test_tabs { css }
-import ../steps { correct, grant, open_office, speaker }
+import ../steps { correct, grant, let_it_set, open_office, speaker }
 
 with test_tabs
 
@@ -32,7 +32,7 @@ test "another correction brings its own queue, and nobody stays once it's dry" {
   correct(tab, "darts final", "stays at the mill")
   expect tab.texts(css(".queue .name")) == ["Frank", "June", "Nora"]
   expect speaker(tab) == "Frank Sallow"
-  tab.click("Let it set")
+  let_it_set(tab)
   expect tab.count(css(".queue")) == 0
 }
 

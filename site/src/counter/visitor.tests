@@ -1,6 +1,6 @@
 import test_tabs { css, role }
 import ../steps {
-  correct, entries, grant, open_entry, open_office, refuse, set_and_go_home, speaker,
+  correct, entries, grant, let_it_set, open_entry, open_office, refuse, set_and_go_home, speaker,
 }
 
 with test_tabs
@@ -9,7 +9,7 @@ test "a visitor who's helped in another way forgets having asked" {
   tab = open_office()
   expect speaker(tab) == "Edith Marsh"
   correct(tab, "has the tea to get", "steps in")
-  tab.click("Let it set")
+  let_it_set(tab)
   expect tab.is_visible("has forgotten asking")
   tab.click("Lock up for the night")
   expect speaker(tab) == "Clement Baptiste" and tab.has_text(css(".said"), "My daughter died")
@@ -49,7 +49,7 @@ test "the river wall won't take once a house has gone to the man whom the flood 
   tab.click("Paint it in")
   expect tab.has_text(role(:alert), "sells Pear Tree House to Clement Baptiste")
   correct(tab, "is billeted", "at the Ferryman")
-  tab.click("Let it set")
+  let_it_set(tab)
   expect speaker(tab) == "Nora Ash" and tab.is_visible("has forgotten asking")
 }
 
@@ -99,7 +99,7 @@ test "once it's dry, Dora doesn't remember five shillings that never came" {
   refuse(tab, days: 2)
   expect tab.has_text(css(".said"), "Five shillings came from Canada")
   correct(tab, "is billeted", "at the Ferryman")
-  tab.click("Let it set")
+  let_it_set(tab)
   expect tab.texts(css(".said")) == ["Oh well. It’s liver tonight."]
 }
 
@@ -107,6 +107,6 @@ test "once it's dry, Clement isn't at the counter of a town that he never came t
   tab = open_office()
   grant(tab)
   correct(tab, "By one vote", "river wall")
-  tab.click("Let it set")
+  let_it_set(tab)
   expect tab.texts(css(".speaker figcaption p")) == ["was never here today"]
 }

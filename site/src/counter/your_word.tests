@@ -1,7 +1,7 @@
 import test_tabs { css, role, wait }
 import ../steps {
-  colins_kit, correct, give_word, grant, listed, no_doctor, open_line, open_office, promise_ruth,
-  refuse, set_and_go_home, viaduct, your_word,
+  colins_kit, correct, give_word, grant, let_it_set, listed, no_doctor, open_line, open_office,
+  promise_ruth, refuse, set_and_go_home, viaduct, your_word,
 }
 
 with test_tabs
@@ -13,7 +13,7 @@ test "the promise that replaced another is the one that stands, and it opens its
   give_word(tab, "Clement", viaduct)
   tab.reload()
   expect your_word(tab) == []
-  tab.click("Let it set")
+  let_it_set(tab)
   expect your_word(tab) == ["Clement Baptiste", viaduct, "owed"]
 
   tab.click("Your word")
@@ -48,7 +48,7 @@ test "one promise is kept, and another is owed until Saturday's correction has g
   tab.click("Paint it in")
   give_word(tab, "Dora", colins_kit)
   expect your_word(tab) == ["Ruth Sallow", no_doctor, "owed"]
-  tab.click("Let it set")
+  let_it_set(tab)
   both: List<Text> = ["Ruth Sallow", no_doctor, "kept", "Dora Bell", colins_kit]
   expect your_word(tab) == both + ["owed"]
 
@@ -80,7 +80,7 @@ test "on a morning when nobody comes, the owed promises are on the counter" {
   refuse(tab, days: 3)
   expect tab.is_visible("Close the counter") and listed(tab) == ["Nora Ash", shut_pub, "owed"]
   correct(tab, "is billeted", "at the Ferryman")
-  tab.click("Let it set")
+  let_it_set(tab)
   expect your_word(tab) == ["Nora Ash", shut_pub, "kept"]
 }
 
