@@ -1,0 +1,42 @@
+// The warning that a move couldn't be saved.
+import test_tabs { BoundingBox, BrowserTab, css, role }
+import ./steps { dry_years, let_it_set, open_office }
+
+with test_tabs
+
+const warning = "Your changes couldn't be saved on this device."
+
+fn is_on_screen(box: BoundingBox, width: Int, height: Int) -> Bool {
+  0.0 <= box.x
+    and box.x + box.width <= F64(width)
+    and 0.0 <= box.y
+    and box.y + box.height <= F64(height)
+}
+
+// The warning and all of the blotter's clock and controls are in view, and none is under it.
+fn expect_all_in_view(tab: BrowserTab, width: Int, height: Int) {
+  shown = tab.bounding_box(css("[role=alert], [role=status]", showing: warning))
+  expect is_on_screen(shown, width, height)
+  for target in [role(:timer), css(".countdown label"), "Wipe it off", "Let it set"] {
+    box = tab.bounding_box(target)
+    expect (target, is_on_screen(box, width, height), box.overlaps(shown)) == (target, true, false)
+  }
+}
+
+test "the warning leaves the clock in view, and its three controls can be pressed" {
+  set_time_limit(120s)
+  (width, height) = each((360, 640), (1366, 768))
+  tab = open_office()
+  tab.resize(width, height)
+  tab.set_storage_full(true)
+  tab.click("Paint it in")
+  expect_all_in_view(tab, width, height)
+
+  tab.click("Keep it wet")
+  expect tab.is_checked("Keep it wet")
+  tab.click("Wipe it off")
+  tab.click("Paint it in")
+  expect_all_in_view(tab, width, height)
+  let_it_set(tab)
+  expect dry_years(tab) == ["1929", "1931"]
+}
