@@ -3,6 +3,8 @@ import json
 import test_tabs { BrowserTab, css, in_row, open_tab, wait }
 import ./rules/saving { Saved }
 import ./rules/week { Move }
+import ./story/events { Event }
+import ./story/people { Person }
 
 pub fn open_office() -> BrowserTab {
   tab = open_tab("/")
@@ -104,4 +106,19 @@ pub fn save_from_another_tab(tab: BrowserTab, moves: [Move]) {
 pub fn load(tab: BrowserTab, moves: [Move]) {
   save_from_another_tab(tab, moves)
   tab.reload()
+}
+
+pub fn day(event: Event, to: Person, about: Event) -> List<Move> {
+  [:paint(event), :give_word(to: to, about: about), :let_dry, :go_home]
+}
+
+pub fn paint_the_longest_notice(tab: BrowserTab) {
+  var moves: List<Move> = [:close_counter, :go_home]
+  moves += day(:train_caught, :clement, :viaduct_built)
+  moves += day(:dora_bakes, :dora, :sidecar_to_the_sea)
+  moves += day(:house_kept, :clement, :viaduct_built)
+  moves += day(:frank_stays, :nora, :inn_shuts)
+  load(tab, moves)
+  correct(tab, "father’s blessing", "marries Tomasz")
+  expect tab.count(css(".stakes li")) == 4
 }

@@ -1,6 +1,6 @@
 // The warning that a move couldn't be saved.
 import test_tabs { BoundingBox, BrowserTab, css, role }
-import ./steps { dry_years, let_it_set, open_office }
+import ./steps { dry_years, let_it_set, open_office, paint_the_longest_notice }
 
 with test_tabs
 
@@ -39,4 +39,29 @@ test "the warning leaves the clock in view, and its three controls can be presse
   expect_all_in_view(tab, width, height)
   let_it_set(tab)
   expect dry_years(tab) == ["1929", "1931"]
+}
+
+const screens = [
+  (320, 568), (360, 640), (640, 360), (768, 1024), (900, 600), (1366, 768), (1920, 950),
+]
+
+test "it does on any screen, at either end of the page, whichever save has failed" {
+  set_time_limit(240s)
+  tab = open_office()
+  if each(false, true) {
+    paint_the_longest_notice(tab)
+    tab.set_storage_full(true)
+    tab.click("Keep it wet")
+  } else {
+    tab.set_storage_full(true)
+    tab.click("Paint it in")
+  }
+
+  for (width, height) in screens {
+    tab.resize(width, height)
+    for distance in [-5000.0, 5000.0] {
+      tab.scroll_by(role(:timer), 0.0, distance)
+      expect_all_in_view(tab, width, height)
+    }
+  }
 }

@@ -1,8 +1,5 @@
 import test_tabs { BrowserTab, css }
-import ../rules/week { Move }
-import ../steps { correct, give_word, load, no_doctor, open_office, set_and_go_home }
-import ../story/events { Event }
-import ../story/people { Person }
+import ../steps { correct, day, give_word, load, no_doctor, open_office, paint_the_longest_notice, set_and_go_home }
 import ../story/town
 
 with test_tabs
@@ -45,10 +42,6 @@ test "on a phone, each of Monday's corrections opens on its first memory and som
   }
 }
 
-fn day(event: Event, to: Person, about: Event) -> List<Move> {
-  [:paint(event), :give_word(to: to, about: about), :let_dry, :go_home]
-}
-
 test "they still show with the longest queue, and with the longest notice" {
   set_time_limit(120s)
   tab = open_on_a_phone()
@@ -62,14 +55,7 @@ test "they still show with the longest queue, and with the longest notice" {
   last = tab.bounding_box(css(".queue [aria-selected=true]"))
   expect 0.0 <= last.x and last.x + last.width <= 360.0
 
-  var moves: List<Move> = [:close_counter, :go_home]
-  moves += day(:train_caught, :clement, :viaduct_built)
-  moves += day(:dora_bakes, :dora, :sidecar_to_the_sea)
-  moves += day(:house_kept, :clement, :viaduct_built)
-  moves += day(:frank_stays, :nora, :inn_shuts)
-  load(tab, moves)
-  correct(tab, "father’s blessing", "marries Tomasz")
-  expect tab.count(css(".stakes li")) == 4
+  paint_the_longest_notice(tab)
   expect_street_and_first_memory(tab, "the longest notice", reminders: 1)
 }
 
