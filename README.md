@@ -31,7 +31,7 @@ A *loss* is a memory told in a plea: a happy one from the old ink, or an unhappy
 
 ### Saving and running
 
-The game is saved in your browser. A promise is a move like any other, and a saved one that the rules refuse is skipped. A move, or a tick in **Keep it wet**, outlasts a crash that comes two seconds or more after it. Only **Begin again** throws a game away, and that week never comes back. In a browser that won't save, you can still play until you leave the page.
+The game is saved in your browser. A promise is a move like any other, and a saved one that the rules refuse is skipped. A move, or a tick in **Keep it wet**, outlasts a crash that comes two seconds or more after it. Only **Begin again** throws a game away, and that week never comes back. In a browser that won't save, you can still play until you leave the page. A warning then stays at the top of the window until you dismiss it, clear of the clock and its controls.
 
 A game that an older page saved carries over by itself, unless this page has saved one already. **An older page can't read the new saves,** so after a rollback, or in a tab that was left open, it shows a new game. Yours is still there for this page. The exception is the page from just before promises, which shares this one's save. It says that it can't read a game in which you've given your word, and **a move made there replaces that game,** so reload any tab that's still open on it.
 

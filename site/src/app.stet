@@ -1,3 +1,4 @@
+import notices { Notices }
 import widgets/dialog
 import widgets/tooltips
 import ./counter/counter { Counter }
@@ -33,6 +34,8 @@ view Page() {
   if not desk.is_loaded { return }
 
   <div class="office light">
+    // Stet would otherwise show these at the foot of the window, over the clock.
+    <div class="warnings"><Notices/><Notices status/></div>
     <header class="masthead">
       <h1>"Before the Correction Dries"</h1>
       <p class="today"><span class="wide-only">"Withy Cross Records Office · "</span>{@today}</p>

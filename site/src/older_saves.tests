@@ -14,9 +14,8 @@ fn open_older(game: Str, is_full: Bool = false, is_kept_wet: Bool = false) -> Br
   tab
 }
 
-// By the keyboard, since the notice of a failed save may cover a button.
 fn press(tab: BrowserTab, labels: [Str]) {
-  for label in labels { tab.press_in(label, "enter") }
+  for label in labels { tab.click(label) }
 }
 
 test "an older page's game carries over, and stays forgotten once it's begun again" {

@@ -65,3 +65,13 @@ test "it does on any screen, at either end of the page, whichever save has faile
     }
   }
 }
+
+test "the warning stays until it's dismissed" {
+  tab = open_office()
+  expect not tab.has_text(css("body"), warning)
+  tab.set_storage_full(true)
+  for label in ["Paint it in", "Next, please", "How it works", "Back to work"] { tab.click(label) }
+  expect_all_in_view(tab, 1280, 800)
+  tab.click("Dismiss")
+  expect not tab.has_text(css("body"), warning)
+}

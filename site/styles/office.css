@@ -25,6 +25,14 @@ html, body { background: var(--wall); }
 .masthead button { color: var(--paper); font-size: 0.95rem; text-decoration: underline; }
 .masthead .today { margin: 0; color: var(--brass); font-size: 0.95rem; }
 
+.warnings { position: sticky; top: 0; z-index: 1; border-radius: 0 0 4px 4px; background: #f8d9cd; color: #7c241a; }
+.warnings [role] { display: flex; align-items: center; justify-content: center; gap: 8px; padding: 2px 6px; font-size: 0.88rem; line-height: 1.2; }
+.warnings button { flex: none; height: auto; min-height: 28px; padding: 0; border: 0; background: none; color: inherit; font-size: inherit; text-decoration: underline; }
+
+/* What's scrolled to has to clear the warning, but showing the warning itself mustn't move the page. */
+html:has(.warnings [role]) { scroll-padding-top: 2.5rem; }
+.warnings * { scroll-margin-top: -2.5rem; }
+
 .office > .unread { margin-bottom: 12px; }
 
 .window { position: relative; overflow: hidden; border: 6px solid var(--wood); border-radius: 6px; background: var(--wood); }

@@ -1,5 +1,8 @@
-import test_tabs { BrowserTab, css }
-import ../steps { correct, day, give_word, load, no_doctor, open_office, paint_the_longest_notice, set_and_go_home }
+import test_tabs { BrowserTab, css, wait }
+import ../steps {
+  correct, day, give_word, load, no_doctor, open_office, paint_baths, paint_the_longest_notice,
+  set_and_go_home, tuesday_owing_ruth,
+}
 import ../story/town
 
 with test_tabs
@@ -84,6 +87,16 @@ test "so do the longest reminder, and the most that one person can bring" {
   load(tab, moves + [:paint(:petition_arrives)])
   expect tab.count(css(".stakes li")) == 3
   expect_street_and_first_memory(tab, "two reminders", reminders: 2)
+}
+
+test "the warning of a failed save pushes none of them out of sight" {
+  tab = tuesday_owing_ruth()
+  tab.resize(360, 640)
+  tab.set_storage_full(true)
+  paint_baths(tab)
+  wait(1s)
+  expect tab.is_visible("Dismiss")
+  expect_street_and_first_memory(tab, "painted", reminders: 1)
 }
 
 test "the answer to a promise shows on a phone" {
