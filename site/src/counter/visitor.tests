@@ -1,4 +1,4 @@
-import test_tabs { css, role }
+import test_tabs { BrowserTab, css, role }
 import ../steps {
   correct, entries, grant, let_it_set, open_entry, open_office, refuse, set_and_go_home, speaker,
 }
@@ -109,4 +109,35 @@ test "once it's dry, Clement isn't at the counter of a town that he never came t
   correct(tab, "By one vote", "river wall")
   let_it_set(tab)
   expect tab.texts(css(".speaker figcaption p")) == ["was never here today"]
+}
+
+fn farewell(tab: BrowserTab) -> List<Text> { tab.texts(css(".speaker :is(figcaption p, .said)")) }
+
+test "Dora wants her son back if Wednesday's correction kills him, and Sunday says so" {
+  set_time_limit(120s)
+  (old_words, new_words) =
+    each(("signs it over", "Dora inherits the bakery"), ("sells Pear Tree House", "off the market"))
+  tab = open_office()
+  refuse(tab, days: 2)
+  correct(tab, old_words, new_words)
+  let_it_set(tab)
+  expect farewell(tab) == [
+    "still wants not to have lost her son",
+    "No. I suppose I’d rather have had him. I’ll go and do his flowers.",
+  ]
+
+  tab.click("Lock up for the night")
+  refuse(tab, days: 3)
+  expect tab.texts(css(".diary li i"))[2] == "Dora went home without."
+}
+
+test "if the mill has kept Colin at home, the bakery sends Dora home glad" {
+  tab = open_office()
+  correct(tab, "darts final", "stays at the mill")
+  set_and_go_home(tab)
+  refuse(tab)
+  correct(tab, "signs it over", "Dora inherits the bakery")
+  let_it_set(tab)
+  expect farewell(tab)[0] == "has forgotten asking"
+  expect farewell(tab)[1].starts_with("There’s your cottage loaf.")
 }
