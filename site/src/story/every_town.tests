@@ -1,3 +1,4 @@
+import ../rules/history { History }
 import ../rules/register { Patch, Register }
 import ./town
 
@@ -22,5 +23,28 @@ pub fn corrections_of(found: Register, at: Size) -> List<Register> {
     towns.push(corrected)
   }
 
+  towns
+}
+
+// Every register that a player can have after some days, with each set of dry corrections.
+pub fn towns_after(days: Int) -> List<Register> {
+  var towns: List<Register> = [town.as_found()], newest = 0
+  var seen = Set<(History, List<Size>)>()
+  for _ in 0..days {
+    next = towns[newest..].flat_map(one_correction_from)
+    newest = towns.size
+    for found in next {
+      state = (found.ink, found.dried.map(patch => patch.at).sorted())
+      if not seen.has(state) { towns.push(found) }
+      seen.add(state)
+    }
+  }
+
+  towns
+}
+
+pub fn one_correction_from(found: Register) -> List<Register> {
+  var towns = List<Register>()
+  for at in 0..found.book.size { towns.append(corrections_of(found, at)) }
   towns
 }

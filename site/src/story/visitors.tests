@@ -3,8 +3,9 @@ import ../rules/visits { Outcome, caller }
 import ../rules/week { Weekday }
 import ./cast { life_of }
 import ./events { Event }
-import ./every_town { every_town }
+import ./every_town { every_town, one_correction_from, towns_after }
 import ./town
+import ./people { Person }
 
 fn corrected(event: Event) -> Register {
   var found = town.as_found()
@@ -62,4 +63,33 @@ test "in every town, a visitor is alive, and asks for something that would help 
   }
 
   expect speeches.size == everyone.size
+}
+
+// Each parent, and the event by which they lose a child.
+const bereavements: List<(Person, Event)> = [
+  (:dora, :colin_killed), (:nora, :peter_drowns), (:clement, :josie_dies), (:ruth, :josie_dies),
+]
+
+test "however a day goes, nobody leaves it glad with their child dead, and Dora mourns Colin" {
+  set_time_limit(120s)
+  var mourned = Set<Text>()
+  for day in Weekday.all {
+    for morning in towns_after(Int(day)) {
+      visit = caller(everyone, day, morning.ink) else continue
+      for evening in one_correction_from(morning) + [morning] {
+        outcome = visit.outcome(everyone, life_of(visit.person), morning.ink, evening.ink)
+        is_bereaved = bereavements.any(
+          ((parent, death)) => parent == visit.person and evening.ink.has(some(death))
+        )
+        expect (visit.person, is_bereaved and outcome == :content) == (visit.person, false)
+        if visit.person != :dora { continue }
+
+        expect (outcome == :disappointed(dora_bereaved)) == is_bereaved
+        if is_bereaved { mourned.add(visit.speech) }
+      }
+    }
+  }
+
+  // It can follow from each of her three reasons for coming.
+  expect mourned.size == 3
 }
