@@ -11,6 +11,7 @@ The town has sixteen people and 566 possible histories. It's a page of HTML and 
 - **With several windows,** the clock runs only in the one that you last opened, reloaded, clicked, tapped or pressed a key in. In any other it stands still, even once that one is closed, and goes on from there when you use it. If two open at the same instant, both may stand until you use one.
 - **Wipe it off** as often as you like. One correction a day may **set**.
 - **Let it set** is unavailable for the first two seconds after you paint, in every open window, and a press that begins in that time does nothing. Those are real seconds, which pass even while the clock is stopped. A page that's reloaded or newly opened doesn't wait.
+- If Colin has been killed in Wednesday evening's town, Dora goes home wanting him back, whatever she came about and whatever you gave her.
 - The slider on the window shows the street in any year since 1929. To learn who or what is there, point at it, or Tab to the street and use the arrow keys. People who are elsewhere aren't in it, even if no entry says that they left: Frank from 1964 to 1966 if the inquiry blames him, and June in any year if her parents married in London.
 - On Sunday you see what only you remember, and may begin again.
 
@@ -62,6 +63,7 @@ These are proved for any book of entries, and not just this town's. The proofs a
 | The notice is true | It has just the standing promises that letting it set would change, each as it would then be. They're oldest first, and each has the day on which it was given. | `at_stake` |
 | Those you'd let down plead first | Of the people who come to plead, those whose promise the notice calls broken are first, by the oldest such promise. The rest keep their order. Nobody loses a turn or gets two, and no plea changes. A person's reminders are just their promises that the notice calls broken, in its order. Nobody is added to the queue, so you can still break your word to someone who doesn't come. | `let_down_first`, `reminders` |
 | Visitors forget | Nobody ends the day still asking for a reason that has been painted out. | `Visit.outcome` |
+| Grief comes first | A visitor who's still at the counter in the evening, and has cause for one of that day's visits that the story marks as a grief, speaks of a grief and isn't content. Any other who's there is content just if their wish came true. That losing Colin is Dora's grief is only tested, on every Wednesday that can be played. | `Visit.outcome` |
 
 Two rules could disagree, if a new correction took away the cause of a dry one. Then the fluid won't take, and the page says which entry is in the way. It's the corrected entry that is permanent: what followed from it can still be changed by another correction. The only other reasons to refuse a correction are that another is wet, that the line is dry or says so already, or that the wording couldn't follow from what came before. That's proved, and so is that the register's reason is true. Lines with the same date count in the order that they're written, which is only tested.
 

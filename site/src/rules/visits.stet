@@ -17,6 +17,8 @@ pub data Visit {
   hint: Text,
   if_content: Text = "I can’t think why I came.",
   if_not: Text,
+  // While its causes hold, a grief outweighs whatever else they came about that day.
+  is_grief: Bool = false,
 }
 
 // Someone who's disappointed speaks of the visit that they remember making.
@@ -43,14 +45,26 @@ pub fn Visit.outcome(
     remembered.person == @person and every cause in remembered.causes { cause.holds(evening) }
   }
 
+  // Whoever is at the counter with a grief speaks of that, even if they got what they asked for.
+  spec is_grieving = any grief in visits {
+    grief.is_grief and grief.person == @person and grief.day == @day and grief.has_reason(evening)
+  }
+
+  claim if is_grieving and result != :gone { result is :disappointed(remembered) and remembered.is_grief }
+
+  // Anyone else who's there is content just if their wish has come true.
+  claim if not is_grieving and result != :gone { (result == :content) == @content_if.holds(evening) }
+
   // Nobody vanishes on a day when nothing has changed.
   claim if @has_reason(morning) and evening == morning { result != :gone }
 
   whereabouts = life.whereabouts(evening)
   if whereabouts != :in_town and whereabouts != life.whereabouts(morning) { return :gone }
-  if @content_if.holds(evening) { return :content }
-  if @has_reason(evening) { return :disappointed(self) }
 
   their_own = visits.filter(visit => visit.person == @person)
+  griefs = their_own.filter(visit => visit.is_grief)
+  if caller(griefs, @day, evening) is some(grief) { return :disappointed(grief) }
+  if @content_if.holds(evening) { return :content }
+  if @has_reason(evening) { return :disappointed(self) }
   if caller(their_own, @day, evening) is some(other) { :disappointed(other) } else { :gone }
 }

@@ -98,6 +98,7 @@ const dora_bereaved = Visit {
     + "mill, until 1963.",
   if_content: "Whatever am I doing in my black coat? And on such a lovely day.",
   if_not: "No. I suppose I’d rather have had him. I’ll go and do his flowers.",
+  is_grief: true,
 }
 
 const nora = Visit {
