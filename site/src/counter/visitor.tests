@@ -141,3 +141,31 @@ test "if the mill has kept Colin at home, the bakery sends Dora home glad" {
   expect farewell(tab)[0] == "has forgotten asking"
   expect farewell(tab)[1].starts_with("There’s your cottage loaf.")
 }
+
+fn note(tab: BrowserTab) -> List<Text> {
+  tab.click("Miss Quill has left a note about this")
+  tab.texts(css(".hint p"))
+}
+
+test "with no doctor and nobody else to blame, Miss Quill doesn't send me to the inquiry" {
+  tab = open_office()
+  for _ in 0..3 { grant(tab) }
+  refuse(tab)
+  expect speaker(tab) == "Frank Sallow"
+  expect note(tab) == [
+    "A man who stays with a fire will need a doctor, and this town has none. The inquiry has "
+      + "nobody else to blame. I am sorry.",
+  ]
+}
+
+test "while the inquiry can blame Stanley's wiring, she does" {
+  tab = open_office()
+  grant(tab)
+  refuse(tab, days: 3)
+  expect note(tab) == [
+    "A man who stays with a fire will need a doctor. If the town has none, try the inquiry in 1964.",
+  ]
+  correct(tab, "Frank Sallow’s pipe", "Stanley Crake’s wiring")
+  let_it_set(tab)
+  expect farewell(tab)[0] == "has forgotten asking"
+}
