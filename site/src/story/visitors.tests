@@ -1,3 +1,5 @@
+import ../rules/dates
+import ../rules/reading
 import ../rules/register { Register }
 import ../rules/visits { Outcome, caller }
 import ../rules/week { Weekday }
@@ -92,4 +94,40 @@ test "however a day goes, nobody leaves it glad with their child dead, and Dora 
 
   // It can follow from each of her three reasons for coming.
   expect mourned.size == 3
+}
+
+fn has_another_wording(found: Register, year: Int) -> Bool {
+  rows = reading.rows(found)
+  rows.any(row => dates.year(row.date) == year and row.mark == :correctable)
+}
+
+test "on every morning, a year that Miss Quill sends the clerk to has another wording" {
+  set_time_limit(120s)
+  var dead_ends = Set<(Person, Int)>()
+  for day in Weekday.all {
+    for morning in towns_after(Int(day)) {
+      visit = caller(everyone, day, morning.ink) else continue
+      has_doctor = morning.ink.has(some(Event.surgery_opens))
+
+      // A note sends nobody anywhere if its own condition is false.
+      if has_doctor and visit.hint.contains("If the town has none") { continue }
+      for year in town.first_year..=town.this_year {
+        if visit.hint.contains("{year}") and not has_another_wording(morning, year) {
+          dead_ends.add((visit.person, year))
+        }
+      }
+    }
+  }
+
+  expect dead_ends.keys() == []
+}
+
+test "she gives Frank up just when there's no doctor and the inquiry has no other wording" {
+  set_time_limit(120s)
+  for morning in towns_after(Int(Weekday.friday)) {
+    visit = caller(everyone, :friday, morning.ink) else continue
+    if visit.person != :frank { continue }
+    has_doctor = morning.ink.has(some(Event.surgery_opens))
+    expect (visit.hint == frank.hint) == (has_doctor or has_another_wording(morning, 1964))
+  }
 }
