@@ -84,7 +84,7 @@ These are only tested:
 - **Old games under a new story.** The proofs are about one book, and a saved game is replayed through today's, which skips a move that it refuses. So story/first_edition.tests keeps the causes as they were published, and story/old_saves.tests checks that every week that could be played on them still leaves the same events and dry corrections. You can reword the story, or add lines, but that test fails if an edit would change a saved town. It doesn't cover events that are added later, so freeze a second edition when you publish some. Nor does it cover promises, which are skipped if an edit to the memories stops them being losses.
 - **All that the page shows,** including that it gives the rules the right two histories, the chosen event and the chosen loss, that it orders the queue and draws the reminders from the notice that it shows, that it says why a wording won't take, that a 360 by 640 phone shows the first speaker's reminders, their first memory and some of the street, and the clock, which window's clock runs, and two tabs at once. promises.tests paints each of Monday's 14 possible corrections, reads back the register and the queue, and wipes it off.
 - **The people and the street.** Which memories they choose, whether they're alive or away (which putting a loss right depends on), who is in the street (in every town and year), who visits and what they say, the ending's totals, and how the street looks.
-- **That the story holds together.** An entry is on the record of everyone whom it names. In all 566 histories, nothing happens to someone who's unborn or dead, and each visitor is alive and has something to ask. Each entry that a correction rewrites gives a reason that changed with it. Whether the prose makes sense in every one of them isn't checked.
+- **That the story holds together.** An entry is on the record of everyone whom it names. In all 566 histories, nothing happens to someone who's unborn or dead, and each visitor is alive and has something to ask. A year that Miss Quill's note sends you to has another wording, though a dry entry may bar it, and the page then says so. Each entry that a correction rewrites gives a reason that changed with it. Whether the prose makes sense in every one of them isn't checked.
 
 It isn't proved that the page never panics. Two steps are proved never to: working out the pleas, and working out how the register would read once dry. So the week's rules don't have to assume that either works. Three things are checked as the page runs, and tested: that each event has a wording, that each person has a life, and that Miss Quill's own correction takes.
 

@@ -146,6 +146,14 @@ const frank = Visit {
   if_not: "Fair enough. I’ll go out the back way. I generally do.",
 }
 
+// The inquiry can blame Stanley only if he was a builder.
+const frank_past_helping = Visit {
+  ..frank,
+  causes: [:given(:frank_blamed), :given(:no_doctor), :unless(:stanley_builds)],
+  hint: "A man who stays with a fire will need a doctor, and this town has none. The inquiry has "
+    + "nobody else to blame. I am sorry.",
+}
+
 const june = Visit {
   day: :friday,
   person: :june,
@@ -214,6 +222,6 @@ pub const everyone: List<Visit> = [
   clement_bereaved, clement_worried, clement, agnes,
   dora_bereaved, dora, dora_restless,
   nora, ruth,
-  frank, june, stanley,
+  frank_past_helping, frank, june, stanley,
   walter_alone, walter_homesick, walter,
 ]

@@ -48,10 +48,10 @@ test "Edith comes home from London, so she's there to forget that she asked" {
 
 test "in every town, a visitor is alive, and asks for something that would help or is barred by a dry entry" {
   set_time_limit(120s)
-  var speeches = Set<Text>()
+  var heard = Set<(Text, Text)>()
   for found in every_town() {
     for visit in Weekday.all.filter_map(day => caller(everyone, day, found.ink)) {
-      speeches.add(visit.speech)
+      heard.add((visit.speech, visit.hint))
       expect life_of(visit.person).whereabouts(found.ink) is :in_town | :away
       expect not visit.content_if.holds(found.ink)
       var painted = copy found
@@ -64,7 +64,7 @@ test "in every town, a visitor is alive, and asks for something that would help 
     }
   }
 
-  expect speeches.size == everyone.size
+  expect heard.size == everyone.size
 }
 
 // Each parent, and the event by which they lose a child.
