@@ -1,6 +1,6 @@
 // What the page tests do and read again and again.
 import json
-import test_tabs { BrowserTab, css, in_row, open_tab, wait }
+import test_tabs { BoundingBox, BrowserTab, css, in_row, open_tab, wait }
 import ./rules/saving { Saved }
 import ./rules/week { Move }
 import ./story/events { Event }
@@ -121,4 +121,11 @@ pub fn paint_the_longest_notice(tab: BrowserTab) {
   load(tab, moves)
   correct(tab, "father’s blessing", "marries Tomasz")
   expect tab.count(css(".stakes li")) == 4
+}
+
+pub fn is_on_screen(box: BoundingBox, width: Int, height: Int) -> Bool {
+  0.0 <= box.x
+    and box.x + box.width <= F64(width)
+    and 0.0 <= box.y
+    and box.y + box.height <= F64(height)
 }

@@ -1,17 +1,10 @@
 // The warning that a move couldn't be saved.
-import test_tabs { BoundingBox, BrowserTab, css, role }
-import ./steps { dry_years, let_it_set, open_office, paint_the_longest_notice }
+import test_tabs { BrowserTab, css, role }
+import ./steps { dry_years, is_on_screen, let_it_set, open_office, paint_the_longest_notice }
 
 with test_tabs
 
 const warning = "Your changes couldn't be saved on this device."
-
-fn is_on_screen(box: BoundingBox, width: Int, height: Int) -> Bool {
-  0.0 <= box.x
-    and box.x + box.width <= F64(width)
-    and 0.0 <= box.y
-    and box.y + box.height <= F64(height)
-}
 
 // The warning and all of the blotter's clock and controls are in view, and none is under it.
 fn expect_all_in_view(tab: BrowserTab, width: Int, height: Int) {
