@@ -1,6 +1,8 @@
 // On a desktop the blotter sticks to the foot of the window, over whatever of the plea is there.
 import test_tabs { BrowserTab, css }
-import ./steps { is_on_screen, paint_baths, tuesday_owing_ruth }
+import ./steps {
+  is_on_screen, open_office, paint_baths, paint_the_longest_notice, tuesday_owing_ruth,
+}
 
 with test_tabs
 
@@ -28,5 +30,42 @@ test "Ruth's whole plea shows with the notice, without scrolling" {
     }
 
     tab.scroll_by(css(".countdown"), 0.0, -5000.0)
+  }
+}
+
+// Tabs through a plea, from the queue to the blotter, and gives the controls that stayed hidden.
+fn hidden_stops(tab: BrowserTab, width: Int, height: Int) -> List<Text> {
+  var hidden = List<Text>()
+  tab.focus(css(".queue [aria-selected=true]"))
+  while not tab.is_focused("Keep it wet") {
+    is_control = tab.count(css("[role=tabpanel]:focus")) == 0
+    if is_control and not is_in_view(tab, css(":focus"), width, height) {
+      hidden += tab.texts(css(":focus"))
+    }
+
+    tab.press("tab")
+  }
+
+  hidden
+}
+
+test "whatever is tabbed to in a plea comes into view, on any screen and under any notice" {
+  set_time_limit(240s)
+  promises = each(0, 1, 4)
+  tab = if promises == 1 { tuesday_owing_ruth() } else { open_office() }
+  match promises {
+    0 => tab.click("Paint it in")
+    1 => paint_baths(tab)
+    else => paint_the_longest_notice(tab)
+  }
+
+  // Each screen has another speaker.
+  for (width, height) in [
+    (900, 500), (900, 700), (1280, 600), (1280, 720), (1920, 950), (360, 640),
+  ] {
+    tab.resize(width, height)
+    tab.scroll_by(css(".countdown"), 0.0, -5000.0)
+    expect (width, height, hidden_stops(tab, width, height)) == (width, height, [])
+    tab.press_in("Next, please", "enter")
   }
 }
