@@ -28,6 +28,7 @@ A *loss* is a memory told in a plea: a happy one from the old ink, or an unhappy
 - With their plea you see a reminder of each such promise, oldest first: "You gave Ruth your word on Monday. This would break it." The promised memory goes with it, and opens its line in the register. The thought is your own. They don't remember, and plead as they would have anyway, even to keep the fluid.
 - A promise that would be kept, be owed again or stay as it is moves nobody and brings no reminder. Nor does the one on the wet fluid.
 - **Someone whose record the fluid doesn't change still doesn't come,** even if it would break your word to them, since only people whose records differ come to plead. That can happen when a correction takes away the last way to mend their loss, or uses up Saturday. Then only the notice warns you. (Open question for the owner: should a reminder show there anyway, without them?)
+- On a desktop, the street loses some of its sky to make room for the notice. A long plea may still need scrolling, and whatever you Tab to comes into view.
 - On a phone, if the notice has several promises and one would break, the window's controls move above the street, to leave room for the reminders.
 
 ### Saving and running

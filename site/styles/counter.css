@@ -97,19 +97,20 @@
   97% { transform: scaleY(0.1); }
 }
 
+/* The blotter's height, with two lines of notice for each promise. Up to five can stand while fluid is wet. */
+html:has(.blotter) { --blotter: 7rem; }
+html:has(.stakes li:nth-child(1)) { --blotter: 9.5rem; }
+html:has(.stakes li:nth-child(2)) { --blotter: 11.5rem; }
+html:has(.stakes li:nth-child(3)) { --blotter: 13.5rem; }
+html:has(.stakes li:nth-child(4)) { --blotter: 15.5rem; }
+html:has(.stakes li:nth-child(5)) { --blotter: 17.5rem; }
+
 /* The book is below the counter here, and the clock has to stay in view while it's read. */
 @media (max-width: 899px) {
   .counter > .blotter { position: fixed; inset: auto 0 0; z-index: 1; border-radius: 0; }
   .office:has(.blotter) { padding-bottom: var(--blotter); }
-  html:has(.blotter) { --blotter: 7rem; scroll-padding-bottom: var(--blotter); }
-
-  /* Its notice has up to two lines for each promise, and up to five can stand while fluid is wet. */
+  html:has(.blotter) { scroll-padding-bottom: var(--blotter); }
   .blotter .stakes li { display: -webkit-box; overflow: hidden; font-size: 0.8rem; -webkit-box-orient: vertical; -webkit-line-clamp: 2; }
-  html:has(.stakes li:nth-child(1)) { --blotter: 9.5rem; }
-  html:has(.stakes li:nth-child(2)) { --blotter: 11.5rem; }
-  html:has(.stakes li:nth-child(3)) { --blotter: 13.5rem; }
-  html:has(.stakes li:nth-child(4)) { --blotter: 15.5rem; }
-  html:has(.stakes li:nth-child(5)) { --blotter: 17.5rem; }
 }
 
 @media (max-width: 600px) {

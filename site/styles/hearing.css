@@ -36,9 +36,10 @@
 .last-word .said { font-size: 1rem; font-weight: 700; line-height: 1.2; }
 .last-word button { flex: none; background: #35504a; color: var(--paper); }
 
-/* Here the blotter sticks to the foot of the counter, where it could cover an answer. */
+/* Here the blotter sticks to the foot of the counter, where it could cover an answer or whatever has
+   the focus. Its notice isn't cut short, so a promise may take a third line. */
 @media (min-width: 900px) {
-  .memory { scroll-margin-bottom: 8rem; }
+  .hearing * { scroll-margin-bottom: calc(var(--blotter) * 1.25); }
 }
 
 /* The street, the queue and the first memory have to share one small screen. */

@@ -20,6 +20,16 @@
 .reminders li + li { margin-top: 4px; }
 .reminders p { margin: 0; color: var(--brass); font-style: italic; font-weight: 700; }
 
+/* On a desktop the notice needs room under the plea, which the street gives up if the window is short. */
+@media (min-width: 900px) {
+  .office:has(.stakes) .street { max-height: min(max(12rem, 16vw, 100dvh - 32rem), 21.2rem); }
+  .office:has(.stakes) .floor { gap: 4px; padding-block: 4px; }
+  .office:has(.stakes) .speech { gap: 4px; padding: 6px; }
+  .office:has(.stakes) .two-lives { min-height: 9rem; }
+  .counter > .blotter:has(.stakes) { row-gap: 6px; padding-block: 6px; }
+  .stakes { font-size: 0.82rem; }
+}
+
 /* A reminder has to share a phone's screen with the street, the first memory and the notice. */
 @media (max-width: 600px) {
   .hearing .floor:has(.reminders) { gap: 0; padding-top: 0; }
