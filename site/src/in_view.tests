@@ -1,14 +1,15 @@
-// On a desktop the blotter sticks to the foot of the window, over whatever of the plea is there.
+// The counter's footer sticks to the foot of the window, over whatever of the counter is there.
 import test_tabs { BrowserTab, css }
 import ./steps {
-  is_on_screen, open_office, paint_baths, paint_the_longest_notice, tuesday_owing_ruth,
+  grant, is_on_screen, open_office, paint_baths, paint_the_longest_notice, refuse,
+  tuesday_owing_ruth,
 }
 
 with test_tabs
 
 fn is_in_view(tab: BrowserTab, target: Str, width: Int, height: Int) -> Bool {
   box = tab.bounding_box(target)
-  is_on_screen(box, width, height) and not box.overlaps(tab.bounding_box(css(".blotter")))
+  is_on_screen(box, width, height) and not box.overlaps(tab.bounding_box(css(".counter > footer")))
 }
 
 test "Ruth's whole plea shows with the notice, without scrolling" {
@@ -33,11 +34,11 @@ test "Ruth's whole plea shows with the notice, without scrolling" {
   }
 }
 
-// Tabs through a plea, from the queue to the blotter, and gives the controls that stayed hidden.
+// Tabs from the window to the counter's footer, and gives the controls that stayed hidden.
 fn hidden_stops(tab: BrowserTab, width: Int, height: Int) -> List<Text> {
   var hidden = List<Text>()
-  tab.focus(css(".queue [aria-selected=true]"))
-  while not tab.is_focused("Keep it wet") {
+  tab.press_in("Year", "tab")
+  while tab.count(css(".counter > footer :focus")) == 0 {
     is_control = tab.count(css("[role=tabpanel]:focus")) == 0
     if is_control and not is_in_view(tab, css(":focus"), width, height) {
       hidden += tab.texts(css(":focus"))
@@ -67,5 +68,21 @@ test "whatever is tabbed to in a plea comes into view, on any screen and under a
     tab.scroll_by(css(".countdown"), 0.0, -5000.0)
     expect (width, height, hidden_stops(tab, width, height)) == (width, height, [])
     tab.press_in("Next, please", "enter")
+  }
+}
+
+test "so does whatever is tabbed to in a request, even over a refusal" {
+  set_time_limit(120s)
+  tab = open_office()
+  if each(false, true) {
+    refuse(tab)
+    grant(tab)
+    refuse(tab)
+  }
+
+  for (width, height) in [(900, 500), (1280, 600), (1280, 660), (360, 640), (360, 740)] {
+    tab.resize(width, height)
+    tab.scroll_by(css(".counter > footer"), 0.0, -5000.0)
+    expect (width, height, hidden_stops(tab, width, height)) == (width, height, [])
   }
 }
