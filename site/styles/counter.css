@@ -50,6 +50,9 @@
   padding: 12px 16px;
 }
 
+/* Whatever has the focus has to clear the footer, even when that holds a refusal. */
+.counter > .floor * { scroll-margin-bottom: 11rem; }
+
 .narration { max-width: 30em; margin: 0 auto; font-size: 1.15rem; font-style: italic; text-align: center; }
 
 .portrait {
