@@ -1,5 +1,5 @@
-import test_tabs { css }
-import ../steps { correct, open_entry, open_office, years }
+import test_tabs { BrowserTab, css }
+import ../steps { correct, grant, open_entry, open_office, refuse, years }
 
 with test_tabs
 
@@ -33,4 +33,28 @@ test "an entry that's there for want of another says what was wanting" {
   open_entry(tab, "own name painted")
   expect tab.texts(css(".reasons li"))
     == ["1946, never happened: Dora Bell marries Stanley Crake, with her father’s blessing."]
+}
+
+// The years of the entries that have a tag.
+fn tagged(tab: BrowserTab, tag: Str) -> List<Text> {
+  tab.texts(css(".entry > button"))
+    .filter(row => row.ends_with(" {tag}"))
+    .map(row => Text(row.first_bytes(4)))
+}
+
+test "on Sunday no entry is tagged correct, until the next week begins" {
+  set_time_limit(120s)
+  tab = open_office()
+  grant(tab)
+  refuse(tab, days: 4)
+  expect tagged(tab, "correct") == ["1941", "1946", "1949", "1950", "1958", "1963", "1964", "1965"]
+  refuse(tab)
+  expect tagged(tab, "correct") == [] and tagged(tab, "dry") == ["1929", "1931"]
+
+  open_entry(tab, "Frank Sallow’s pipe")
+  expect tab.texts(css(".reasons li"))
+    == ["1963: The mill burns down. Two hundred are put out of work."]
+  tab.click("Begin again")
+  tab.click("Forget it all")
+  expect tagged(tab, "correct").size == 10
 }
