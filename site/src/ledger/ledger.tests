@@ -1,5 +1,6 @@
 import test_tabs { BrowserTab, css }
-import ../steps { correct, grant, open_entry, open_office, refuse, years }
+import ../rules/week { Move }
+import ../steps { correct, grant, open_entry, open_office, refuse, save_from_another_tab, years }
 
 with test_tabs
 
@@ -57,4 +58,22 @@ test "on Sunday no entry is tagged correct, until the next week begins" {
   tab.click("Begin again")
   tab.click("Forget it all")
   expect tagged(tab, "correct").size == 10
+}
+
+test "after each move of a week, the correctable entries are tagged until Sunday, and the dry ones always" {
+  set_time_limit(120s)
+  var moves: List<Move> = [:paint(:frank_stays), :wipe, :paint(:train_caught), :let_dry, :go_home]
+  for _ in 0..4 { moves += [:close_counter, :go_home] }
+  moves += [:paint(:petition_arrives), :let_dry, :go_home]
+
+  tab = open_office()
+  for size in 1..=moves.size {
+    save_from_another_tab(tab, moves[..size])
+    tab.click("Correctable")
+    expected = if size == moves.size { [] } else { years(tab) }
+    expect (size, tagged(tab, "correct")) == (size, expected)
+    tab.click("All entries")
+    expect (size, tagged(tab, "correct")) == (size, expected)
+    expect tagged(tab, "dry").size == 1 + moves[..size].count(move => move == :let_dry)
+  }
 }
