@@ -13,7 +13,7 @@ The town has sixteen people and 566 possible histories. It's a page of HTML and 
 - **Let it set** is unavailable for the first two seconds after you paint, in every open window, and a press that begins in that time does nothing. Those are real seconds, which pass even while the clock is stopped. A page that's reloaded or newly opened doesn't wait.
 - If Colin has been killed in Wednesday evening's town, Dora goes home wanting him back, whatever she came about and whatever you gave her.
 - The slider on the window shows the street in any year since 1929. To learn who or what is there, point at it, or Tab to the street and use the arrow keys. People who are elsewhere aren't in it, even if no entry says that they left: Frank from 1964 to 1966 if the inquiry blames him, and June in any year if her parents married in London.
-- On Sunday you see what only you remember, and may begin again.
+- On Sunday you see what only you remember, and may begin again. The bottle is empty, so no entry is marked *correct*.
 
 ### Giving your word
 
@@ -57,7 +57,7 @@ These are proved for any book of entries, and not just this town's. The proofs a
 | Wiping is exact | Painting and then wiping leaves the register identical, and the day still open. | `wiping_restores_everything`, `Week.play` |
 | Dry is permanent | No move, or list of moves, takes a dry correction out of the register, or hides it under a wet one. Adding a move to a saved game leaves the earlier ones as they were. | `Register`, `Week.play`, `replay`, `Saved` |
 | One a day | No more than one correction dries in a day, and no day ends with one wet. | `Week`, `Week.play`, `replay` |
-| The register is complete | It lists every line in order, before the page applies your filters and leaves out blank lines. Just the changed lines are marked wet, and just the dry ones dry. Every correction that would take is offered on its line, and that line is marked *correct*. | `rows`, `Register.alternatives` |
+| The register is complete | It lists every line in order, before the page applies your filters and leaves out blank lines. Just the changed lines are marked wet, and just the dry ones dry. Every correction that would take is offered on its line, and that line is marked as correctable. That the page tags it *correct* until Sunday is only tested. | `rows`, `Register.alternatives` |
 | Your word goes only where it may | You can give your word just to someone who's pleading, for a loss in their plea that one correction on a later day would put right. It replaces any other promise on that fluid, and one that's refused leaves the other in place. | `Week`, `Week.play`, `Week.can_mend`, `told_in`, `Loss` |
 | A promise changes nothing else | Giving your word or taking it back changes nothing else in the week. Wiping drops that promise and leaves those that stand. Setting adds it after them, and no move takes one away. | `Week.play` |
 | Promises are judged truly | A promise is kept just while its loss is put right in the dry register. Otherwise it's owed if you have a day left and one correction would put it right, and setting that correction does keep it. No promise is broken as soon as it stands, or owed on Sunday. | `standing_of`, `judge`, `an_owed_promise_can_be_kept` and the two after it |

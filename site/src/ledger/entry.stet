@@ -29,7 +29,7 @@ pub view Entry(row: Row) {
         }
         <span class="words" class.blank={row.entry is none}>{text_of(row.entry)}</span>
       </span>
-      if row.mark == :correctable {
+      if row.mark == :correctable and desk.phase != :over {
         <span class="tag"><Icon name={icons.brush}/>"correct"</span>
       }
       if row.mark == :dry_patch { <span class="tag"><Icon name={icons.lock}/>"dry"</span> }
