@@ -2,7 +2,7 @@
 
 You are the records clerk of Withy Cross for one week in 1974, and your correction fluid changes the past. Each day a visitor asks you to fix one old entry: a missed train, a house sale, a marriage. Paint over it, and the later entries rewrite themselves, the street outside is redrawn, and everyone whose life has changed queues up to tell you about both. Wipe it off, or let it set.
 
-The town has sixteen people and 566 possible histories. It's a page of HTML and SVG, written in Stet. Stet's pages are experimental, and this one has been tried only in Chromium.
+The town has sixteen people, and 564 histories that you can reach in your six days. It's a page of HTML and SVG, written in Stet. Stet's pages are experimental, and this one has been tried only in Chromium.
 
 ## How to play
 
@@ -27,7 +27,7 @@ A *loss* is a memory told in a plea: a happy one from the old ink, or an unhappy
 - **If setting would break a standing promise,** owed or kept, the person you gave it to is first at the counter, ahead even of the day's visitor. Several come in the order of those promises, oldest first, and each comes once. The rest follow in their usual order.
 - With their plea you see a reminder of each such promise, oldest first: "You gave Ruth your word on Monday. This would break it." The promised memory goes with it, and opens its line in the register. The thought is your own. They don't remember, and plead as they would have anyway, even to keep the fluid.
 - A promise that would be kept, be owed again or stay as it is moves nobody and brings no reminder. Nor does the one on the wet fluid.
-- **Someone whose record the fluid doesn't change still doesn't come,** even if it would break your word to them, since only people whose records differ come to plead. That can happen when a correction takes away the last way to mend their loss, or uses up Saturday. Then only the notice warns you. (Open question for the owner: should a reminder show there anyway, without them?)
+- **Someone whose record the fluid doesn't change still doesn't come,** even if it would break your word to them, since only people whose records differ come to plead. That can happen when a correction takes away the last way to mend their loss, or uses up Saturday. A reminder goes with a plea, so then only the notice warns you.
 - On a desktop, the street loses some of its sky to make room for the notice. A long plea may still need scrolling, and whatever you Tab to comes into view.
 - On a phone, if the notice has several promises and one would break, the window's controls move above the street, to leave room for the reminders.
 
@@ -85,7 +85,7 @@ These are only tested:
 - **Old games under a new story.** The proofs are about one book, and a saved game is replayed through today's, which skips a move that it refuses. So story/first_edition.tests keeps the causes as they were published, and story/old_saves.tests checks that every week that could be played on them still leaves the same events and dry corrections. You can reword the story, or add lines, but that test fails if an edit would change a saved town. It doesn't cover events that are added later, so freeze a second edition when you publish some. Nor does it cover promises, which are skipped if an edit to the memories stops them being losses.
 - **All that the page shows,** including that it gives the rules the right two histories, the chosen event and the chosen loss, that it orders the queue and draws the reminders from the notice that it shows, that it says why a wording won't take, that a 360 by 640 phone shows the first speaker's reminders, their first memory and some of the street, and the clock, which window's clock runs, and two tabs at once. promises.tests paints each of Monday's 14 possible corrections, reads back the register and the queue, and wipes it off.
 - **The people and the street.** Which memories they choose, whether they're alive or away (which putting a loss right depends on), who is in the street (in every town and year), who visits and what they say, the ending's totals, and how the street looks.
-- **That the story holds together.** An entry is on the record of everyone whom it names. In all 566 histories, nothing happens to someone who's unborn or dead, and each visitor is alive and has something to ask. A year that Miss Quill's note sends you to has another wording, though a dry entry may bar it, and the page then says so. Each entry that a correction rewrites gives a reason that changed with it. Whether the prose makes sense in every one of them isn't checked.
+- **That the story holds together.** An entry is on the record of everyone whom it names. In all 566 histories that the book allows, two of which would take a seventh day to reach, nothing happens to someone who's unborn or dead, and each visitor is alive and has something to ask. A year that Miss Quill's note sends you to has another wording, though a dry entry may bar it, and the page then says so. Each entry that a correction rewrites gives a reason that changed with it. Whether the prose makes sense in every one of them isn't checked.
 
 It isn't proved that the page never panics. Two steps are proved never to: working out the pleas, and working out how the register would read once dry. So the week's rules don't have to assume that either works. Three things are checked as the page runs, and tested: that each event has a wording, that each person has a life, and that Miss Quill's own correction takes.
 

@@ -1,7 +1,7 @@
 import ../rules/history { Cause }
 import ../rules/reading
 import ./events { Event }
-import ./every_town { corrections_of, every_town }
+import ./every_town { corrections_of, every_town, towns_after }
 
 fn named_by(cause: Cause) -> List<Event> {
   match cause {
@@ -42,6 +42,11 @@ test "every event happens in some town, but for the one that Miss Quill painted 
   expect Set.of(towns.map(found => found.ink)).size == 566
   unseen = Event.all.filter(event => not towns.any(found => found.ink.has(some(event))))
   expect unseen == [Event.quill_as_she_was]
+}
+
+test "a player can reach 564 of those towns in six days, and the other two would take a seventh" {
+  set_time_limit(120s)
+  expect [6, 7].map(days => Set.of(towns_after(days).map(found => found.ink)).size) == [564, 566]
 }
 
 test "in every town, each entry that a correction rewrites gives a reason that has changed too" {
