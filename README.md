@@ -83,7 +83,8 @@ These are only tested:
 - **Saving.** That those functions save what they should, that an older game does carry over, that **Begin again** forgets only the week that it asked about, and that the page replays all that's saved. If a saved game can't be read, the page says so and starts a new one. If two tabs move within a few milliseconds, one move may be lost, even a dry correction, and both then show the same game.
 - **Crashes.** test/crashes.mjs kills a real Chromium. Stet copies each save to the disk, and puts it back after a crash. The page waits up to five seconds for that before it draws, by reading the disk itself. Stet doesn't promise that order, so the script checks it. A tab that's closed within about a twentieth of a second of a move can miss the copy, and a crash in the next minute then loses that move, unless the page has been opened again.
 - **Old games under a new story.** The proofs are about one book, and a saved game is replayed through today's, which skips a move that it refuses. So story/first_edition.tests keeps the causes as they were published, and story/old_saves.tests checks that every week that could be played on them still leaves the same events and dry corrections. You can reword the story, or add lines, but that test fails if an edit would change a saved town. It doesn't cover events that are added later, so freeze a second edition when you publish some. Nor does it cover promises, which are skipped if an edit to the memories stops them being losses.
-- **All that the page shows,** including that it gives the rules the right two histories, the chosen event and the chosen loss, that it orders the queue and draws the reminders from the notice that it shows, that it says why a wording won't take, that a 360 by 640 phone shows the first speaker's reminders, their first memory and some of the street, and the clock, which window's clock runs, and two tabs at once. promises.tests paints each of Monday's 14 possible corrections, reads back the register and the queue, and wipes it off.
+- **The two seconds before Let it set works.** setting.tests presses it by mouse, finger, Enter, Space and a screen reader's click, in the window that painted and in another.
+- **All that the page shows,** including that it gives the rules the right two histories, the chosen event and the chosen loss, that it orders the queue and draws the reminders from the notice that it shows, that it says why a wording won't take, that a 360 by 640 phone shows the first speaker's reminders, their first memory and some of the street, that the warning of a failed save leaves the clock clear, that whatever you Tab to at the counter comes into view, and the clock, which window's clock runs, and two tabs at once. promises.tests paints each of Monday's 14 possible corrections, reads back the register and the queue, and wipes it off.
 - **The people and the street.** Which memories they choose, whether they're alive or away (which putting a loss right depends on), who is in the street (in every town and year), who visits and what they say, the ending's totals, and how the street looks.
 - **That the story holds together.** An entry is on the record of everyone whom it names. In all 566 histories that the book allows, two of which would take a seventh day to reach, nothing happens to someone who's unborn or dead, and each visitor is alive and has something to ask. A year that Miss Quill's note sends you to has another wording, though a dry entry may bar it, and the page then says so. Each entry that a correction rewrites gives a reason that changed with it. Whether the prose makes sense in every one of them isn't checked.
 
@@ -100,7 +101,7 @@ It isn't proved that the page never panics. Two steps are proved never to: worki
 | last_used.stet | Knows whether this is the window that was last used |
 | street/, counter/, ledger/, ending/ | The views, whose styles are in site/styles |
 
-The page uses Stet's look, tabs, dialogs, tooltips, list keys and icons. It leaves these parts:
+The page uses Stet's look, tabs, dialogs, tooltips, notices, list keys and icons. It leaves these parts:
 
 - **data_table:** the register is a list of sentences that open in place, and must stay in order of date. **Your word** is a list of at most five, oldest first.
 - **diff_view:** a changed entry is replaced whole, on a dab of fluid, so marking words would mislead.
