@@ -50,10 +50,14 @@ pub fn Visit.outcome(
     grief.is_grief and grief.person == @person and grief.day == @day and grief.has_reason(evening)
   }
 
-  claim if is_grieving and result != :gone { result is :disappointed(remembered) and remembered.is_grief }
+  claim if is_grieving and result != :gone {
+    result is :disappointed(remembered) and remembered.is_grief
+  }
 
   // Anyone else who's there is content just if their wish has come true.
-  claim if not is_grieving and result != :gone { (result == :content) == @content_if.holds(evening) }
+  claim if not is_grieving and result != :gone {
+    (result == :content) == @content_if.holds(evening)
+  }
 
   // Nobody vanishes on a day when nothing has changed.
   claim if @has_reason(morning) and evening == morning { result != :gone }
