@@ -1,51 +1,108 @@
 # Before the Correction Dries
 
-You are the records clerk of Withy Cross for one week in 1974, and your correction fluid changes the past. Each day a visitor asks you to fix one old entry: a missed train, a house sale, a marriage. Paint over it, and the later entries rewrite themselves, the street outside is redrawn, and everyone whose life has changed queues up to tell you about both. Wipe it off, or let it set.
+In this game you are the records clerk of Withy Cross for one week in 1974, and your correction fluid changes the past. A visitor asks you to fix one old entry, such as a missed train, a house sale or a marriage. When you paint over it, the later entries rewrite themselves, the street outside is redrawn, and everyone whose life has changed queues up to tell you about both lives. You can then wipe the fluid off, or let it set.
 
-The town has sixteen people, and 564 histories that you can reach in your six days. It's a page of HTML and SVG, written in Stet. Stet's pages are experimental, and this one has been tried only in Chromium.
+The town has sixteen people, and 564 histories that you can reach in your six days. The game is a web page of HTML and SVG, written in Stet.
 
-## How to play
+## Start it
 
-- **Paint it in** writes what the visitor asks for. You can paint any entry that's marked *correct* instead, and there's often a kinder way. Open an entry to follow its causes back, or read Miss Quill's note. A wording that won't take says so, and why, before you press it, and so does **Paint it in**.
-- **Hear the queue** while the fluid is wet. It dries by itself in 30 seconds, plus 15 for each person who comes. The clock stops if you tick **Keep it wet**, read the letter or **Your word**, or look at another tab, and starts over on a reload. Any memory in a plea opens its line in the register.
-- **With several windows,** the clock runs only in the one that you last opened, reloaded, clicked, tapped or pressed a key in. In any other it stands still, even once that one is closed, and goes on from there when you use it. If two open at the same instant, both may stand until you use one.
-- **Wipe it off** as often as you like. One correction a day may **set**.
-- **Let it set** is unavailable for the first two seconds after you paint, in every open window, and a press that begins in that time does nothing. Those are real seconds, which pass even while the clock is stopped. A page that's reloaded or newly opened doesn't wait.
+You need Stet, and Node 22.15 or later. Run this at the top of the project, and open http://127.0.0.1:8080.
+
+    stet run
+
+### Play a first correction
+
+1. Press **Open the counter**. Edith Marsh wants to play to a full hall, and asks you to write that she caught her train in 1931.
+2. Press **Paint it in**. Six people come to plead, and the clock reads "Dries in 2:00". Tick **Keep it wet**, so that you needn't hurry.
+3. Press **Next, please** to hear each of them. Edith's daughter June "will never have been born", and Josie "will be dead when it dries".
+4. Press **Wipe it off**, and every entry is as it was.
+5. Try another way. In the register, open the entry of 1952, where Edith "has the tea to get", and press the wording in which she "steps in".
+6. Hear this queue too, and press **Let it set**. The counter says "The fluid is dry. It has always been this way." Edith "has forgotten asking".
+7. Press **Lock up for the night**, and it's Tuesday.
+
+## What is proved, and what is only tested
+
+It's proved that a correction changes nothing dated before it, and that a later event survives just if its causes do. It's proved that just those whose records differ come to plead, that wiping restores every entry, and that no move undoes a dry correction. It's also proved that a promise is kept, owed or broken just as [the rules](#giving-your-word) say.
+
+Those proofs are about the rules themselves, for any book of entries. That the page plays your moves through them and shows their answers is only tested. So are the clock, saving, the layout and the story of this town. [The checks in full](#the-checks-in-full) has both lists, and these commands run them:
+
+    stet prove
+    stet test --scripts    # the page tests and the crash tests need Chromium
+
+## The rules
+
+### Correcting the register
+
+- **Paint it in** writes what the visitor asks for. You can paint any entry that's tagged *correct* instead, and there's often a kinder way. Open an entry to follow its causes back.
+- A correction changes nothing that's dated before it, and a later event survives only if its causes do. Lines with the same date count in the order that they're written.
+- You can **Wipe it off** as often as you like, which restores every entry. One correction a day may set, and it's then permanent. What followed from it can still be changed by another correction.
+- The fluid won't take if it would remove a cause of a dry correction, and the page says which entry is in the way. It's otherwise refused only if another correction is wet, the line is dry or says so already, or the wording couldn't follow from what came before. A wording that won't take says why before you press it, and so does **Paint it in**.
+
+### Visitors and pleas
+
+- Who visits depends on the town's history, and on some mornings nobody comes. Nobody goes on asking for a reason that has been painted out.
+- Miss Quill, the last clerk, has left a note about each request. She may point to a wording that a dry entry bars.
+- While the fluid is wet, everyone whose record it changes comes to plead for the happier life, and nobody else comes. Any memory that the page quotes in a plea, a reminder or **Your word** opens its line in the register.
+- Anyone whose standing promise would break is first in the queue, once each, by the oldest such promise. The day's visitor is next, then the people in the corrected entry, and then the rest.
 - If Colin has been killed in Wednesday evening's town, Dora goes home wanting him back, whatever she came about and whatever you gave her.
-- The slider on the window shows the street in any year since 1929. To learn who or what is there, point at it, or Tab to the street and use the arrow keys. People who are elsewhere aren't in it, even if no entry says that they left: Frank from 1964 to 1966 if the inquiry blames him, and June in any year if her parents married in London.
-- On Sunday you see what only you remember, and may begin again. The bottle is empty, so no entry is marked *correct*.
+
+### Drying
+
+- The fluid sets by itself in 30 seconds, plus 15 for each person who comes to plead. For the last 15 seconds the clock changes color, and a screen reader is told that the fluid is nearly dry.
+- The clock stops while you have **Keep it wet** ticked, read the letter or **Your word**, or look at another tab. It starts over on a reload.
+- With several windows, the clock runs only in the one that you last opened, reloaded, clicked, tapped or pressed a key in. In any other it stands still, even once that one is closed, and goes on from there when you use it.
+- **Let it set** is unavailable for the first two seconds after you paint, in every open window, and a press that begins in that time does nothing. Those seconds pass even while the clock is stopped. A page that's reloaded or newly opened doesn't wait.
 
 ### Giving your word
 
-A *loss* is a memory told in a plea: a happy one from the old ink, or an unhappy one from the wet fluid. It's *put right* when the register has the happy event, or lacks the unhappy one, and everyone on that event's record is alive, in town or away. It's marked *can be mended* if, once this fluid had set, one correction on a later day would put it right, and otherwise *for good*.
+A *loss* is a happy memory from the old ink, or an unhappy one from the wet fluid, that's told in a plea. It's *put right* when the register has the happy event, or lacks the unhappy one, and everyone on that event's record is alive, in town or away. It's marked *can be mended* if, once this fluid had set, one correction on a later day would put it right. Otherwise it's marked *for good*.
 
-- **Give my word** promises to put right a loss that can be mended. A wet correction carries one promise at most: another replaces it, and you can **Take it back**. Neither touches the clock, the queue or any entry.
-- Wiping takes the promise with it. Once the fluid sets, by your hand or by the clock, it stands all week.
-- A standing promise is *kept* while its loss is put right in the dry register. Otherwise it's *owed* if one correction, on a day whose correction you still have, would put it right, and else *broken*. Each is judged alone, and a kept one can be lost again. If you then promise the same thing again, both promises stand.
-- **Your word** lists the standing promises, oldest first, and each opens its line in the register. On a morning when nobody comes, the owed ones are on the counter. Sunday tells each as kept or broken.
-- While fluid is wet, a notice by **Let it set** names each standing promise that setting would change, and what it would become. It never stops you.
-- **If setting would break a standing promise,** owed or kept, the person you gave it to is first at the counter, ahead even of the day's visitor. Several come in the order of those promises, oldest first, and each comes once. The rest follow in their usual order.
-- With their plea you see a reminder of each such promise, oldest first: "You gave Ruth your word on Monday. This would break it." The promised memory goes with it, and opens its line in the register. The thought is your own. They don't remember, and plead as they would have anyway, even to keep the fluid.
-- A promise that would be kept, be owed again or stay as it is moves nobody and brings no reminder. Nor does the one on the wet fluid.
-- **Someone whose record the fluid doesn't change still doesn't come,** even if it would break your word to them, since only people whose records differ come to plead. That can happen when a correction takes away the last way to mend their loss, or uses up Saturday. A reminder goes with a plea, so then only the notice warns you.
-- On a desktop, the street loses some of its sky to make room for the notice. A long plea may still need scrolling, and whatever you Tab to comes into view.
-- On a phone, if the notice has several promises and one would break, the window's controls move above the street, to leave room for the reminders.
+- **Give my word** promises to put right a loss that can be mended. A wet correction carries one promise at most, so another replaces it, and you can **Take it back**. Neither touches the clock, the queue or any entry.
+- Wiping takes the promise with it. Once the fluid sets, by your hand or by the clock, the promise stands all week.
+- A standing promise is *kept* while its loss is put right in the dry register. Otherwise it's *owed* if one correction, on a day whose correction you still have, would put it right, and else it's *broken*. Each is judged alone, and a kept one can be lost again. If you then promise the same thing again, both promises stand.
+- **Your word** lists the standing promises, oldest first. On a morning when nobody comes, the owed ones are on the counter.
+- The *stakes* are the standing promises that setting the wet fluid would change. They're listed by **Let it set**, with what each would become, and they never stop you.
+- A plea comes with a reminder of each standing promise to the speaker that would break, oldest first, and of no other: "You gave Ruth your word on Monday. This would break it." The thought is your own. They don't remember, and plead as they would have anyway.
+- A promise fetches nobody whose record is unchanged. So when a correction takes away the last way to mend such a person's loss, or uses up Saturday, only the stakes warn you.
 
-### Saving and running
+### The street
 
-The game is saved in your browser. A promise is a move like any other, and a saved one that the rules refuse is skipped. A move, or a tick in **Keep it wet**, outlasts a crash that comes two seconds or more after it. Only **Begin again** throws a game away, and that week never comes back. In a browser that won't save, you can still play until you leave the page. A warning then stays at the top of the window until you dismiss it, clear of the clock and its controls.
+- The slider on the window shows the street in any year since 1929. To learn who or what is there, point at it, or Tab to the street and use the arrow keys.
+- People who are elsewhere aren't in the street, even if no entry says that they left. Those are Frank from 1964 to 1966 if the inquiry blames him, and June in any year if her parents married in London.
 
-A game that an older page saved carries over by itself, unless this page has saved one already. **An older page can't read the new saves,** so after a rollback, or in a tab that was left open, it shows a new game. Yours is still there for this page. The exception is the page from just before promises, which shares this one's save. It says that it can't read a game in which you've given your word, and **a move made there replaces that game,** so reload any tab that's still open on it.
+### Sunday
 
-To run it, with Node 22.15 or later:
+- You see what only you remember, and each promise as kept or broken.
+- The bottle is empty, so no entry is tagged *correct*. **Correctable** still lists the entries that had another wording.
+- **Begin again** asks first, and is the only thing that throws a game away. That week never comes back.
 
-    stet run --watch       # serves it at http://127.0.0.1:8080
-    stet test --scripts    # the page tests and the crash tests need Chromium
-    stet prove
+### Saving
 
-## The rules that it keeps
+- The game is saved in your browser, as a list of moves. A promise is a move like any other, and a saved move that the rules refuse is skipped.
+- A move, or a tick in **Keep it wet**, outlasts a crash that comes two seconds or more after it.
+- If a saved game can't be read, the page says so and starts a new one.
+- In a browser that won't save, you can still play until you leave the page. A warning stays at the top of the window, clear of the clock and its controls, until you dismiss it. Once it's dismissed, it doesn't return when the next save fails.
+- A game that an older page saved carries over by itself, unless this page has saved one already.
 
-These are proved for any book of entries, and not just this town's. The proofs are about the rules themselves. That the page plays your moves through them, shows their answers and saves your game is only tested, and a move that's lost from a save is lost even if it had dried. See [Where the proofs stop](#where-the-proofs-stop).
+### Fitting the screen
+
+- Whatever you Tab to at the counter comes into view, though a long plea may need scrolling.
+- On a desktop, the street loses some of its sky to make room for the stakes.
+- An upright phone of 360 by 640 shows the first speaker's reminders, their first memory and some of the street. If several promises are at stake and one would break, the window's controls move above the street to leave room.
+
+## Limits
+
+- Stet's pages are experimental, and this one has been tried only in Chromium.
+- If two windows open at the same instant, both clocks may stand until you use one.
+- If two windows move within a few milliseconds, one move may be lost, even a dry correction. Both then show the same game.
+- A tab that's closed within about a twentieth of a second of a move can miss copying it to the disk. A crash in the next minute then loses that move, unless the page has been opened again.
+- If storage fills up, fluid that was wiped can come back on a reload.
+- An older page can't read today's saves, so after a rollback, or in a tab that was left open, it shows a new game. Yours is still there for this page.
+- The exception is the page from just before promises, which shares this one's save. It says that it can't read a game in which you've given your word, and **a move made there replaces that game,** so reload any tab that's still open on it.
+
+## The checks in full
+
+### Proved
 
 | Rule | What's proved | In site/src/rules |
 |-|-|-|
@@ -65,8 +122,7 @@ These are proved for any book of entries, and not just this town's. The proofs a
 | Those you'd let down plead first | Of the people who come to plead, those whose promise the notice calls broken are first, by the oldest such promise. The rest keep their order. Nobody loses a turn or gets two, and no plea changes. A person's reminders are just their promises that the notice calls broken, in its order. Nobody is added to the queue, so you can still break your word to someone who doesn't come. | `let_down_first`, `reminders` |
 | Visitors forget | Nobody ends the day still asking for a reason that has been painted out. | `Visit.outcome` |
 | Grief comes first | A visitor who's still at the counter in the evening, and has cause for one of that day's visits that the story marks as a grief, speaks of a grief and isn't content. Any other who's there is content just if their wish came true. That losing Colin is Dora's grief is only tested, on every Wednesday that can be played. | `Visit.outcome` |
-
-Two rules could disagree, if a new correction took away the cause of a dry one. Then the fluid won't take, and the page says which entry is in the way. It's the corrected entry that is permanent: what followed from it can still be changed by another correction. The only other reasons to refuse a correction are that another is wet, that the line is dry or says so already, or that the wording couldn't follow from what came before. That's proved, and so is that the register's reason is true. Lines with the same date count in the order that they're written, which is only tested.
+| A refusal is true | A correction is refused just for the reasons under [Correcting the register](#correcting-the-register), and the reason that the register gives is true. | `Register.paint`, `Week.play` |
 
 Four more things are proved, outside the rules:
 
@@ -75,20 +131,18 @@ Four more things are proved, outside the rules:
 - An older page's save is carried over only if this page has just found none of its own, and carrying it over removes it only once it's copied (older_saves.stet).
 - The people who are picked for the street in a year have been born by then (story/cast.stet).
 
-### Where the proofs stop
+It isn't proved that the page never panics. Two steps are proved never to: working out the pleas, and working out how the register would read once dry. Three things are checked as the page runs, and tested: that each event has a wording, that each person has a life, and that Miss Quill's own correction takes.
 
-These are only tested:
+### Only tested
 
-- **That a broken promise can never be kept.** The rules look one correction ahead, and in another book two corrections might mend what one can't. In Withy Cross they never do. story/promises.tests makes each promise that can be made, in every town, and follows it through all the corrections that could come after, against a plain model. It fails if an edit to the story spoils that.
-- **Saving.** That those functions save what they should, that an older game does carry over, that **Begin again** forgets only the week that it asked about, and that the page replays all that's saved. If a saved game can't be read, the page says so and starts a new one. If two tabs move within a few milliseconds, one move may be lost, even a dry correction, and both then show the same game.
-- **Crashes.** test/crashes.mjs kills a real Chromium. Stet copies each save to the disk, and puts it back after a crash. The page waits up to five seconds for that before it draws, by reading the disk itself. Stet doesn't promise that order, so the script checks it. A tab that's closed within about a twentieth of a second of a move can miss the copy, and a crash in the next minute then loses that move, unless the page has been opened again.
-- **Old games under a new story.** The proofs are about one book, and a saved game is replayed through today's, which skips a move that it refuses. So story/first_edition.tests keeps the causes as they were published, and story/old_saves.tests checks that every week that could be played on them still leaves the same events and dry corrections. You can reword the story, or add lines, but that test fails if an edit would change a saved town. It doesn't cover events that are added later, so freeze a second edition when you publish some. Nor does it cover promises, which are skipped if an edit to the memories stops them being losses.
-- **The two seconds before Let it set works.** setting.tests presses it by mouse, finger, Enter, Space and a screen reader's click, in the window that painted and in another.
-- **All that the page shows,** including that it gives the rules the right two histories, the chosen event and the chosen loss, that it orders the queue and draws the reminders from the notice that it shows, that it says why a wording won't take, that a 360 by 640 phone shows the first speaker's reminders, their first memory and some of the street, that the warning of a failed save leaves the clock clear, that whatever you Tab to at the counter comes into view, and the clock, which window's clock runs, and two tabs at once. promises.tests paints each of Monday's 14 possible corrections, reads back the register and the queue, and wipes it off.
-- **The people and the street.** Which memories they choose, whether they're alive or away (which putting a loss right depends on), who is in the street (in every town and year), who visits and what they say, the ending's totals, and how the street looks.
-- **That the story holds together.** An entry is on the record of everyone whom it names. In all 566 histories that the book allows, two of which would take a seventh day to reach, nothing happens to someone who's unborn or dead, and each visitor is alive and has something to ask. A year that Miss Quill's note sends you to has another wording, though a dry entry may bar it, and the page then says so. Each entry that a correction rewrites gives a reason that changed with it. Whether the prose makes sense in every one of them isn't checked.
-
-It isn't proved that the page never panics. Two steps are proved never to: working out the pleas, and working out how the register would read once dry. So the week's rules don't have to assume that either works. Three things are checked as the page runs, and tested: that each event has a wording, that each person has a life, and that Miss Quill's own correction takes.
+- **All that the page shows.** The tests check that it gives the rules the right two histories, the chosen event and the chosen loss, that it says why a wording won't take, and that the queue and the reminders follow from the stakes that it shows. They paint each of Monday's 14 possible corrections, read back the register and the queue, and wipe it off. They measure the layout in Chromium.
+- **Drying.** The tests run the clock in up to three windows. They press **Let it set** by mouse, finger, Enter, Space and a screen reader's click, in the window that painted and in another.
+- **Saving.** The tests check that the page saves what it should and replays all of it, that an older game carries over, and that **Begin again** forgets only the week that it asked about.
+- **Crashes.** Stet copies each save to the disk, and puts it back after a crash. The page waits up to five seconds for that before it draws, by reading the disk itself. Stet doesn't promise that order, so test/crashes.mjs kills a real Chromium to check it.
+- **Old games under a new story.** A saved game is replayed through today's story. So story/first_edition.tests keeps the causes as they were published, and story/old_saves.tests checks that every week that could be played on them still leaves the same events and dry corrections. You can reword the story or add lines, but that test fails if an edit would change a saved town. It doesn't cover events that are added later, so freeze a second edition when you publish some. Nor does it cover promises, which are skipped if an edit to the memories stops them being losses.
+- **That a broken promise can never be kept.** The rules look one correction ahead, and in another book two corrections might mend what one can't. In Withy Cross they never do. story/promises.tests makes each promise that can be made, in every town, and follows it through all the corrections that could come after, against a plain model.
+- **The people and the street.** The tests cover which memories people choose, whether they're alive or away (which putting a loss right depends on), who is in the street in every town and year, who visits and what they say, Sunday's totals, and what the street has in it.
+- **That the story holds together.** An entry is on the record of everyone whom it names, and lines with one date keep their order. In all 566 histories that the book allows, two of which would take a seventh day to reach, nothing happens to someone who's unborn or dead, and each visitor is alive and has something to ask. A year that Miss Quill's note sends you to has another wording. Each entry that a correction rewrites gives a reason that changed with it. Whether the prose makes sense in every history isn't checked.
 
 ## The code
 
