@@ -1,6 +1,6 @@
 import random
 import test_tabs { BrowserTab, css, open_tab, role, wait }
-import ./steps { dry_years, give_word, let_it_set, no_doctor, open_office, your_word }
+import ./steps { correct, dry_years, give_word, let_it_set, no_doctor, open_office, your_word }
 
 with test_tabs
 
@@ -144,4 +144,19 @@ fn finish_step(tab: BrowserTab, step: Step) {
     :hide => tab.show()
     else => {}
   }
+}
+
+test "the clock warns of its last fifteen seconds, and then the fluid sets by itself" {
+  set_time_limit(120s)
+  tab = open_office()
+  correct(tab, "darts final", "stays at the mill")
+  expect clocks([tab]) == ["Dries in 1:15"]
+  wait(59.5s)
+  expect clocks([tab]) == ["Dries in 0:16"] and tab.count(css(".hurry")) == 0
+  expect not tab.has_text(role(:status), "The fluid is nearly dry.")
+  wait(1s)
+  expect tab.texts(css(".hurry [role=timer]")) == ["Dries in 0:15"]
+  expect tab.has_text(role(:status), "The fluid is nearly dry.")
+  wait(15s)
+  expect tab.is_visible("The fluid is dry. It has always been this way.")
 }

@@ -1,5 +1,5 @@
 // The warning that a move couldn't be saved.
-import test_tabs { BrowserTab, css, role }
+import test_tabs { BrowserTab, css, role, wait }
 import ./steps { dry_years, is_on_screen, let_it_set, open_office, paint_the_longest_notice }
 
 with test_tabs
@@ -67,4 +67,13 @@ test "the warning stays until it's dismissed" {
   expect_all_in_view(tab, 1280, 800)
   tab.click("Dismiss")
   expect not tab.has_text(css("body"), warning)
+}
+
+test "a save warning that has been dismissed doesn't return when the next save fails" {
+  tab = open_office()
+  tab.set_storage_full(true)
+  tab.click("Paint it in")
+  for label in ["Dismiss", "Wipe it off", "Paint it in"] { tab.click(label) }
+  wait(3.5s)
+  expect tab.is_visible("Dries in 1:57") and not tab.has_text(css("body"), warning)
 }

@@ -1,5 +1,5 @@
 import test_tabs { css }
-import ../steps { correct, grant, let_it_set, open_office, speaker }
+import ../steps { call, correct, grant, let_it_set, open_office, speaker }
 
 with test_tabs
 
@@ -42,4 +42,23 @@ test "those whom only yesterday's correction changed don't come today" {
   tab.click("Paint it in")
   expect tab.texts(css(".queue .name"))
     == ["Clement", "Agnes", "Dora", "Stanley", "Colin", "Ruth", "Josie"]
+}
+
+test "a plea says so if its speaker is dead or unborn in one life, or remembers nothing of it" {
+  no_me = "There’s no me. It isn’t even dark."
+  tab = open_office()
+  correct(tab, "is billeted", "at the Ferryman")
+  expect speaker(tab) == "Tomasz Wolny" and tab.is_visible("was dead a minute ago")
+  call(tab, "Robin")
+  expect tab.is_visible("didn’t exist a minute ago")
+  expect tab.texts(css(".in-old_ink :is(h3, p)")) == ["In the old ink", no_me]
+  call(tab, "June")
+  expect tab.is_visible("remembers both lives")
+  expect tab.texts(css(".in-old_ink p")) == ["None of that ever happened to me."]
+
+  tab.click("Wipe it off")
+  tab.click("Paint it in")
+  call(tab, "June")
+  expect tab.is_visible("will never have been born")
+  expect tab.texts(css(".in-wet_fluid :is(h3, p)")) == ["In the wet fluid", no_me]
 }

@@ -169,3 +169,17 @@ test "while the inquiry can blame Stanley's wiring, she does" {
   let_it_set(tab)
   expect farewell(tab)[0] == "has forgotten asking"
 }
+
+test "Miss Quill may point to a wording that a dry entry bars, and its line says so beforehand" {
+  tab = open_office()
+  correct(tab, "Frank Sallow’s pipe", "Stanley Crake’s wiring")
+  wiring = tab.texts(css(".mark-wet_patch .words"))[0]
+  set_and_go_home(tab)
+  refuse(tab)
+  expect speaker(tab) == "Dora Bell" and tab.is_visible("wants not to have lost her son")
+  expect note(tab)[0].ends_with("There was a fine one at the mill, until 1963.")
+  open_entry(tab, "darts final")
+  expect tab.has_text(css(".details .refused"), "stays at the mill")
+  expect tab.texts(css(".details .refusal"))
+    == ["The fluid won’t take. It would undo the entry of 1964, which has dried: “{wiring}”"]
+}

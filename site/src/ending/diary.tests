@@ -1,7 +1,15 @@
-import test_tabs { css, role }
+import test_tabs { BrowserTab, css, role }
 import ../steps { correct, entries, grant, open_office, refuse, set_and_go_home, speaker }
 
 with test_tabs
+
+// Unlike `refuse`, this also gets through a morning when nobody comes.
+fn change_nothing(tab: BrowserTab, days: Int) {
+  for _ in 0..days {
+    tab.click(css(".counter > footer > button:first-child"))
+    tab.click("Lock up for the night")
+  }
+}
 
 test "the ending tells what the week changed, and who was only glimpsed" {
   tab = open_office()
@@ -46,11 +54,7 @@ test "beginning again asks first, and then forgets everything" {
   found = entries(tab)
   correct(tab, "father’s blessing", "marries Tomasz")
   set_and_go_home(tab)
-  for _ in 0..5 {
-    tab.click(css(".counter > footer > button:first-child"))
-    tab.click("Lock up for the night")
-  }
-
+  change_nothing(tab, days: 5)
   tab.click("Begin again")
   tab.click("Cancel")
   expect tab.texts(css(".diary li p"))[1..3]
@@ -86,4 +90,25 @@ test "a week whose last days couldn't be saved can still be begun again" {
   tab.press_in("Begin again", "enter")
   tab.press_in("Forget it all", "enter")
   expect tab.has_text(css(".today"), "Monday, day 1 of 6")
+}
+
+test "Sunday has a card for each life that was changed, and for each that was wiped off" {
+  set_time_limit(120s)
+  tab = open_office()
+  correct(tab, "is billeted", "at the Ferryman")
+  tab.click("Wipe it off")
+  correct(tab, "darts final", "stays at the mill")
+  set_and_go_home(tab)
+  change_nothing(tab, days: 5)
+  expect tab.texts(css(".total"))[0].starts_with("1 correction changed 5 entries.")
+  expect tab.texts(css(".remembered h3")) == [
+    "June Finch would thank you",
+    "Nora Ash would not thank you",
+    "Frank Sallow would thank you",
+    "Tomasz Wolny was here, for a little while",
+    "Peter Ash was here, for a little while",
+    "Robin Ash was here, for a little while",
+  ]
+  expect tab.texts(css(".glimpsed p"))[2]
+    == "You saw Robin alive at your counter. No record of it exists."
 }

@@ -1,6 +1,9 @@
 import test_tabs { BrowserTab, css }
 import ../rules/week { Move }
-import ../steps { correct, grant, open_entry, open_office, refuse, save_from_another_tab, years }
+import ../steps {
+  correct, grant, let_it_set, open_entry, open_line, open_office, refuse, save_from_another_tab,
+  years,
+}
 
 with test_tabs
 
@@ -76,4 +79,45 @@ test "after each move of a week, the correctable entries are tagged until Sunday
     expect (size, tagged(tab, "correct")) == (size, expected)
     expect tagged(tab, "dry").size == 1 + moves[..size].count(move => move == :let_dry)
   }
+}
+
+test "an entry says why it can't be painted while fluid is wet, and once the day's has set" {
+  no_cause = "Nothing earlier in the book brought this about."
+  tab = open_office()
+  tab.click("Paint it in")
+  tab.click("All entries")
+  open_entry(tab, "darts final")
+  expect tab.texts(css(".details p:not(.names)"))
+    == ["Another correction is still wet. Wipe that off, and you can try this.", no_cause]
+  let_it_set(tab)
+  open_entry(tab, "darts final")
+  expect tab.texts(css(".details p:not(.names)"))
+    == ["The bottle is put away until the morning.", no_cause]
+}
+
+test "on Sunday, Correctable lists the entries that had another wording, but the bottle is empty" {
+  set_time_limit(120s)
+  tab = open_office()
+  grant(tab)
+  refuse(tab, days: 5)
+  expect tab.texts(css(".total"))[0].starts_with("1 correction changed 13 entries.")
+  tab.click("Correctable")
+  expect years(tab) == ["1941", "1946", "1949", "1950", "1958", "1963", "1964", "1965"]
+  expect tab.count(css(".entry .tag")) == 0
+  open_entry(tab, "darts final")
+  expect tab.is_visible("The bottle is empty.")
+}
+
+test "finding a request in the register clears the filters, and opens its entry with the focus" {
+  tab = open_office()
+  tab.click("Correctable")
+  tab.type("Whose record", "Colin Crake")
+  expect tab.is_visible("There are no such entries.")
+  tab.click("Find it in the register")
+  expect tab.texts(css(".ledger [aria-selected=true]")) == ["All entries"]
+  expect tab.value("Whose record") == "" and open_line(tab)[0] == "1931 9 Mar"
+  expect tab.is_focused(css(".entry:has(.details) > button"))
+  expect tab.count(css(".details .brush")) == 2
+  tab.click("Say it can’t be done")
+  expect tab.is_visible("You screw the cap back on. The register stays as it was.")
 }
