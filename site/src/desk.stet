@@ -44,13 +44,9 @@ pub live phase = @game.phase()
 pub live visit = visits.caller(visitors.everyone, @game.today, @game.this_morning())
 pub live promises = standing.judge(@game)
 pub live at_stake = standing.at_stake(@game)
-pub live pleas = queue.let_down_first(@arrivals, @at_stake)
+pub live pleas = queue.in_order(@game.pleas(), @visit?.person, @concerned, @at_stake)
 
-// The visitor is at the counter already, and those in the corrected entry are next to arrive.
-live arrivals = @game.pleas()
-  .sorted_by(plea => (plea.person != @visit?.person, not @first_concerned.has(plea.person)))
-
-live first_concerned = @register.wet.map(wet => cast.concerned(wet.patch.event)) else []
+live concerned = @register.wet.map(wet => cast.concerned(wet.patch.event)) else []
 
 live turns = turns_in(@moves)
 

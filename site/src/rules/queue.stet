@@ -1,7 +1,21 @@
-// Facing the people whom setting the wet fluid would let down. `notice` is from `at_stake`.
+// The order in which people plead, and the promises that the clerk is reminded of as they do.
 import ../story/people { Person }
 import ./lives { Plea }
 import ./standing { Judged }
+
+// `concerned` has the people who are in the corrected entry itself.
+pub fn in_order(
+  pleas: [Plea],
+  visitor: Person?,
+  concerned: [Person],
+  notice: [Judged],
+) -> List<Plea> {
+  claim is_permutation(result, pleas)
+
+  // The visitor is at the counter already, and those in the corrected entry are next to arrive.
+  arrivals = pleas.sorted_by(plea => (plea.person != visitor, not concerned.has(plea.person)))
+  let_down_first(arrivals, notice)
+}
 
 fn lets_down(promise: Judged, person: Person) -> Bool {
   claim result == (promise.standing == :broken and promise.loss.person == person)
@@ -19,7 +33,7 @@ pub fn reminders(person: Person, notice: [Judged]) -> List<Judged> {
 
 // Those who'd be let down come first, by the oldest promise that would break. Nobody is added,
 // since only people whose records differ come to plead.
-pub fn let_down_first(pleas: [Plea], notice: [Judged]) -> List<Plea> {
+fn let_down_first(pleas: [Plea], notice: [Judged]) -> List<Plea> {
   // Nobody loses their turn or gets two, and they all plead as they would have.
   claim is_permutation(result, pleas)
 

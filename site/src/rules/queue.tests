@@ -35,3 +35,9 @@ test "a promise brings nobody who wasn't coming" {
   expect names([:nora, :dora], notice) == "dora nora"
   expect names([], notice) == "" and names([:nora, :dora], []) == "nora dora"
 }
+
+test "the queue has those let down, then the visitor, then those in the entry, then the rest" {
+  people: List<Person> = [:nora, :colin, :dora, :edith, :ruth, :frank]
+  queue = in_order(people.map(plea_of), :edith, [:frank, :dora], [promise(:monday, :ruth, :broken)])
+  expect queue.map(plea => plea.person.name).join(" ") == "ruth edith dora frank nora colin"
+}
