@@ -8,6 +8,7 @@ import ./desk
 import ./ending/remembered { Remembered }
 import ./ledger/ledger { Ledger }
 import ./older_saves
+import ./papers
 import ./rules/week { Weekday }
 import ./street/window { OfficeWindow }
 
@@ -39,8 +40,8 @@ view Page() {
     <header class="masthead">
       <h1>"Before the Correction Dries"</h1>
       <p class="today"><span class="wide-only">"Withy Cross Records Office · "</span>{@today}</p>
-      <button class="link" on.click={desk.pick_up(:promises)}>"Your word"</button>
-      <button class="link" on.click={desk.pick_up(:letter)}>"How it works"</button>
+      <button class="link" on.click={papers.pick_up(:promises)}>"Your word"</button>
+      <button class="link" on.click={papers.pick_up(:letter)}>"How it works"</button>
     </header>
     if desk.is_save_unreadable {
       <p class="refusal unread" role="alert">
@@ -53,13 +54,13 @@ view Page() {
       <Ledger/>
       if desk.phase == :over { <Remembered/> }
     </main>
-    if desk.in_hand == :letter {
-      <dialog.Dialog aria-label="How it works" on.close={desk.put_down()}>
+    if papers.in_hand == :letter {
+      <dialog.Dialog aria-label="How it works" on.close={papers.put_down()}>
         <Letter/>
-        <button class="primary" on.click={desk.put_down()}>"Back to work"</button>
+        <button class="primary" on.click={papers.put_down()}>"Back to work"</button>
       </dialog.Dialog>
     }
-    if desk.in_hand == :promises { <YourWord/> }
+    if papers.in_hand == :promises { <YourWord/> }
     <dialog.ConfirmDialog/>
     <tooltips.Tooltips/>
   </div>

@@ -1,7 +1,6 @@
 // The state of the game: the moves that have been made, and how far the fluid has dried.
 import json
 import storage
-import ./last_used
 import ./older_saves
 import ./rules/queue
 import ./rules/register { Refusal }
@@ -13,10 +12,6 @@ import ./story/cast
 import ./story/events { Event }
 import ./story/town
 import ./story/visitors
-
-// A correction that changes more lives takes longer to dry, so that there's just time to hear them.
-const least_drying_seconds = 30
-const seconds_per_plea = 15
 
 // "Let it set" can appear under the finger that has just painted.
 const settling_time = 2s
@@ -48,7 +43,7 @@ pub live pleas = queue.in_order(@game.pleas(), @visit?.person, @concerned, @at_s
 
 live concerned = @register.wet.map(wet => cast.concerned(wet.patch.event)) else []
 
-live turns = turns_in(@moves)
+pub live turns = turns_in(@moves)
 
 // This changes with each turn, whichever tab it's taken in.
 pub live turn = @turns.size
@@ -56,14 +51,6 @@ pub live turn = @turns.size
 // This is saved, so that a reload or another tab can't dry what the player is keeping wet.
 live kept_wet = storage.slot(kept_wet_key, false, area: :unsent)
 pub live is_kept_wet = @kept_wet.value
-
-// What the clerk has picked up to read, which hides the counter and the clock.
-pub type Paper = letter | promises
-pub var in_hand: Paper? = none
-
-var seconds_dried = 0
-pub live drying_seconds = least_drying_seconds + seconds_per_plea * @pleas.size
-pub live seconds_left = @drying_seconds - @seconds_dried
 
 // The game as it was once its last turn had settled. Only that game's fluid may be set.
 var settled_turns: List<Move>? = none
@@ -105,27 +92,7 @@ task settle {
   @settled_turns = @turns
 }
 
-task dry_slowly {
-  run while @is_loaded and @phase == :wet
-  restart on @turns
-
-  @seconds_dried = 0
-  while @seconds_left > 0 {
-    await sleep(1s)
-
-    // Nothing should become permanent while the player is looking elsewhere.
-    is_watching = last_used.is_this_window and Window.is_visible() and @in_hand is none
-    if is_watching and not @is_kept_wet { @seconds_dried += 1 }
-  }
-
-  play(:let_dry)
-}
-
 pub fn keep_wet(is_kept: Bool) { @kept_wet.set(is_kept) }
-
-pub fn pick_up(paper: Paper) { @in_hand = paper }
-
-pub fn put_down() { @in_hand = none }
 
 // The wait is judged by the newest save, since another window may have painted only just now.
 pub fn play(move: Move) {

@@ -1,6 +1,7 @@
 // The clock and the two choices, while a correction is wet.
 import icons { Icon }
 import ../desk
+import ../drying/clock
 import ../rules/standing { Standing }
 
 const hurry_seconds = 15
@@ -13,10 +14,10 @@ table fate(standing: Standing) -> Str {
 }
 
 pub view Blotter() {
-  live left = desk.seconds_left
+  live left = clock.seconds_left
 
   <footer class="blotter" class.hurry={@left <= hurry_seconds}>
-    <div class="wetness" style.width="{100.0 * F64(@left) / F64(desk.drying_seconds)}%"></div>
+    <div class="wetness" style.width="{100.0 * F64(@left) / F64(clock.drying_seconds)}%"></div>
     <div class="countdown">
       <b role="timer">"Dries in {@left / 60}:{(@left % 60).zero_pad(2)}"</b>
       <label>

@@ -1,6 +1,7 @@
 // One memory in a plea, and what can be done about it if it's a loss.
 import ../desk
 import ../ledger/bookmark
+import ../papers
 import ../rules/lives { Memory }
 import ../rules/losses { Loss }
 import ../rules/week { Move }
@@ -16,7 +17,7 @@ pub view Told(memory: Memory, loss: Loss?) {
 // A memory's words, which open its line in the register.
 pub view Citation(memory: Memory) {
   fn look_up() {
-    desk.put_down()
+    papers.put_down()
     bookmark.turn_to(desk.register.patch_for(memory.event).at)
   }
 

@@ -1,12 +1,13 @@
 // The promises that stand, and how each is faring.
 import widgets/dialog
 import ../desk
+import ../papers
 import ../rules/standing { Judged }
 import ./memory { Citation }
 import ./portrait { Portrait }
 
 pub view YourWord() {
-  <dialog.Dialog class="your-word" aria-label="Your word" on.close={desk.put_down()}>
+  <dialog.Dialog class="your-word" aria-label="Your word" on.close={papers.put_down()}>
     <h2>"Your word"</h2>
     if desk.promises.is_empty() {
       <p>"No promise of yours stands."</p>
@@ -16,7 +17,7 @@ pub view YourWord() {
     if desk.game.word is some(loss) {
       <p>"Your word to {loss.person.first_name} will stand once the fluid sets."</p>
     }
-    <button class="primary" on.click={desk.put_down()}>"Back to work"</button>
+    <button class="primary" on.click={papers.put_down()}>"Back to work"</button>
   </dialog.Dialog>
 }
 

@@ -1,6 +1,6 @@
 // "Let it set" waits for two seconds after painting.
 import test_tabs { BrowserTab, css, wait }
-import ./steps {
+import ../steps {
   dry_years, give_word, no_doctor, open_entry, open_office, refuse, speaker, tuesday_owing_ruth,
 }
 

@@ -1,6 +1,6 @@
 import random
 import test_tabs { BrowserTab, css, open_tab, role, wait }
-import ./steps { correct, dry_years, give_word, let_it_set, no_doctor, open_office, your_word }
+import ../steps { correct, dry_years, give_word, let_it_set, no_doctor, open_office, your_word }
 
 with test_tabs
 
@@ -92,17 +92,17 @@ test "whatever is done in three windows, only the clock of the one last used run
   rng.shuffle(edit steps)
 
   var windows = List.filled_by(3, _ => Model { tab: open_office() })
-  var last_used = 0
-  windows[last_used].tab.click("Paint it in")
+  var latest = 0
+  windows[latest].tab.click("Paint it in")
   for step in steps {
     var at = rng.below(windows.size)
     while windows[at].is_closed and step != :open_afresh { at = rng.below(windows.size) }
     take_step(edit windows[at], step)
-    if step.is_use { last_used = at }
+    if step.is_use { latest = at }
     wait(2s)
 
-    is_stopped = step == :keep_wet or (at == last_used and step is :read_letter | :hide)
-    if not is_stopped { windows[last_used].seconds_left -= 2 }
+    is_stopped = step == :keep_wet or (at == latest and step is :read_letter | :hide)
+    if not is_stopped { windows[latest].seconds_left -= 2 }
     finish_step(windows[at].tab, step)
     for model in windows.filter(it => not it.is_closed) {
       left = model.seconds_left
