@@ -127,7 +127,7 @@ A *loss* is a happy memory from the old ink, or an unhappy one from the wet flui
 Four more things are proved, outside the rules:
 
 - **Begin again** forgets a game only after you confirm it (app.stet).
-- Only four of the page's functions write to the browser's storage: `play`, `keep_wet`, `begin_again` and `carry_over` (app.stet).
+- Only four of the page's functions write to the browser's storage: `play_if`, `keep_wet`, `begin_again` and `carry_over` (app.stet).
 - An older page's save is carried over only if this page has just found none of its own, and carrying it over removes it only once it's copied (older_saves.stet).
 - The people who are picked for the street in a year have been born by then (story/cast.stet).
 

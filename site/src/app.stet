@@ -19,7 +19,7 @@ claim before desk.begin_again(_) { dialog.confirm returned true }
 claim never uses Storage except [
   Storage.get,
   Storage.get_file,
-  desk.play,
+  desk.play_if,
   desk.keep_wet,
   desk.begin_again,
   older_saves.carry_over,

@@ -13,9 +13,6 @@ import ./story/events { Event }
 import ./story/town
 import ./story/visitors
 
-// "Let it set" can appear under the finger that has just painted.
-const settling_time = 2s
-
 const game_key = "withy-cross"
 const kept_wet_key = "withy-cross-kept-wet"
 
@@ -52,12 +49,8 @@ pub live turn = @turns.size
 live kept_wet = storage.slot(kept_wet_key, false, area: :unsent)
 pub live is_kept_wet = @kept_wet.value
 
-// The game as it was once its last turn had settled. Only that game's fluid may be set.
-var settled_turns: List<Move>? = none
-pub live is_settled = @settled_turns == @turns
-
 // Giving one's word or taking it back isn't a turn, so it leaves the clock and the page in place.
-fn turns_in(played: [Move]) -> List<Move> {
+pub fn turns_in(played: [Move]) -> List<Move> {
   played.filter(move => move is not :give_word(_, _) | :take_back_word)
 }
 
@@ -76,28 +69,21 @@ task load {
   // A reload can cut short the last move's copy to the disk. Saving anything copies it all again.
   if @saved.found is not none { keep_wet(@is_kept_wet) }
 
-  // Fluid that's wet as the page opens needn't wait.
-  @settled_turns = @turns
   @is_loaded = true
-}
-
-task settle {
-  restart on @turns
-
-  if @is_settled { return }
-
-  // Another week can come to the same turns, and they have to settle again.
-  @settled_turns = none
-  await sleep(settling_time)
-  @settled_turns = @turns
 }
 
 pub fn keep_wet(is_kept: Bool) { @kept_wet.set(is_kept) }
 
-// The wait is judged by the newest save, since another window may have painted only just now.
 pub fn play(move: Move) {
-  settled = @settled_turns
-  @saved.change(it => if move != :let_dry or settled == turns_in(it.moves) { it.add(move) })
+  // Letting the fluid dry is left to drying/setting.stet, which knows when it may.
+  proved require move != :let_dry
+
+  play_if(move, _ => true)
+}
+
+// Makes a move if the newest saved moves allow it. Another window may have added to them just now.
+pub fn play_if(move: Move, allows: pure fn([Move]) -> Bool) {
+  @saved.change(it => if allows(it.moves) { it.add(move) })
 }
 
 // Forgets the game that has these moves. Another tab may have begun a newer one, which is kept.

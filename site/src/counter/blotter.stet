@@ -2,6 +2,7 @@
 import icons { Icon }
 import ../desk
 import ../drying/clock
+import ../drying/setting { LetItSet }
 import ../rules/standing { Standing }
 
 const hurry_seconds = 15
@@ -27,35 +28,11 @@ pub view Blotter() {
     </div>
     if not desk.at_stake.is_empty() { <Stakes/> }
     <button on.click={desk.play(:wipe)}><Icon name={icons.eraser}/>"Wipe it off"</button>
-    <LetItSet/>
+    <LetItSet aria-describedby={if desk.at_stake.is_empty() { none } else { "stakes" }}/>
     <span class="sr-only" role="status">
       if @left <= hurry_seconds { "The fluid is nearly dry." }
     </span>
   </footer>
-}
-
-// This isn't `disabled` while the fluid settles, so that it can still take the focus.
-view LetItSet() {
-  // A click comes at the end of a press, which may have begun too soon.
-  var began_too_soon = false
-
-  fn begin_press() { @began_too_soon = not desk.is_settled }
-
-  fn end_press() {
-    if not @began_too_soon { desk.play(:let_dry) }
-    @began_too_soon = false
-  }
-
-  <button
-    class="fluid"
-    aria-disabled={not desk.is_settled}
-    aria-describedby={if desk.at_stake.is_empty() { none } else { "stakes" }}
-    on.pointerdown={begin_press()}
-    on.keydown={if event.key is "Enter" | " " and not event.repeat { begin_press() }}
-    on.click={end_press()}
-  >
-    <Icon name={icons.wind}/>"Let it set"
-  </button>
 }
 
 view Stakes() {

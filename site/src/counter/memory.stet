@@ -31,6 +31,8 @@ view Prospect(loss: Loss) {
   // Each of the two buttons takes the other's place, and so the focus has to follow. The answer
   // mustn't be left under the blotter.
   fn play(move: Move) {
+    proved require move is :give_word(_, _) | :take_back_word
+
     desk.play(move)
     Window.focus("word-{loss.memory.event.name}")
     Window.scroll_into_view("memory-{loss.memory.event.name}")

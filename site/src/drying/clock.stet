@@ -2,6 +2,7 @@
 import ../desk
 import ../papers
 import ./last_used
+import ./setting
 
 // A correction that changes more lives takes longer to dry, so that there's just time to hear them.
 const least_drying_seconds = 30
@@ -24,5 +25,5 @@ task dry_slowly {
     if is_watching and not desk.is_kept_wet { @seconds_dried += 1 }
   }
 
-  desk.play(:let_dry)
+  setting.let_dry_if_settled()
 }
