@@ -127,8 +127,8 @@ A *loss* is a happy memory from the old ink, or an unhappy one from the wet flui
 Four more things are proved, outside the rules:
 
 - **Begin again** forgets a game only after you confirm it (app.stet).
-- Only four of the page's functions write to the browser's storage: `play_if`, `keep_wet`, `begin_again` and `carry_over` (app.stet).
-- An older page's save is carried over only if this page has just found none of its own, and carrying it over removes it only once it's copied (older_saves.stet).
+- Only four of the page's functions write to the browser's storage: `add_if`, `keep_wet`, `begin_again` and `carry_over` (app.stet).
+- An older page's save is carried over only if this page has just found none of its own, and carrying it over removes it only once it's copied (saves/older_saves.stet).
 - The people who are picked for the street in a year have been born by then (story/cast.stet).
 
 It isn't proved that the page never panics. Two steps are proved never to: working out the pleas, and working out how the register would read once dry. Three things are checked as the page runs, and tested: that each event has a wording, that each person has a life, and that Miss Quill's own correction takes.
@@ -150,9 +150,10 @@ It isn't proved that the page never panics. Two steps are proved never to: worki
 |-|-|
 | rules/ | The rules and their claims, with no vars or views |
 | story/ | Withy Cross as data: its entries, memories, visitors and scenery |
-| desk.stet | The game's state, which is saved as a list of moves and replayed through the rules |
-| older_saves.stet | Carries over what an older page saved |
-| last_used.stet | Knows whether this is the window that was last used |
+| saves/ | The list of moves that the browser keeps, and carrying over what an older page saved |
+| desk.stet | The game as it stands, which is those moves replayed through the rules |
+| drying/ | When fluid sets: the clock, which window's clock runs, and the two seconds' wait |
+| papers.stet | What the clerk has picked up to read |
 | street/, counter/, ledger/, ending/ | The views, whose styles are in site/styles |
 
 The page uses Stet's look, tabs, dialogs, tooltips, notices, list keys and icons. It leaves these parts:

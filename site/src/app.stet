@@ -7,21 +7,22 @@ import ./counter/your_word { YourWord }
 import ./desk
 import ./ending/remembered { Remembered }
 import ./ledger/ledger { Ledger }
-import ./older_saves
+import ./saves/older_saves
 import ./papers
 import ./rules/week { Weekday }
+import ./saves/saves
 import ./street/window { OfficeWindow }
 
 // A finished town is never thrown away unless the player agrees.
-claim before desk.begin_again(_) { dialog.confirm returned true }
+claim before saves.begin_again(_) { dialog.confirm returned true }
 
 // Nothing else touches what's saved, so no handler can go around that question.
 claim never uses Storage except [
   Storage.get,
   Storage.get_file,
-  desk.play_if,
-  desk.keep_wet,
-  desk.begin_again,
+  saves.add_if,
+  saves.keep_wet,
+  saves.begin_again,
   older_saves.carry_over,
 ]
 
@@ -32,7 +33,7 @@ live today = if desk.phase == :over {
 }
 
 view Page() {
-  if not desk.is_loaded { return }
+  if not saves.is_loaded { return }
 
   <div class="office light">
     // Stet would otherwise show these at the foot of the window, over the clock.
@@ -43,7 +44,7 @@ view Page() {
       <button class="link" on.click={papers.pick_up(:promises)}>"Your word"</button>
       <button class="link" on.click={papers.pick_up(:letter)}>"How it works"</button>
     </header>
-    if desk.is_save_unreadable {
+    if saves.is_unreadable {
       <p class="refusal unread" role="alert">
         "Your saved game couldn’t be read, so this is a new one. Your first move will replace it."
       </p>

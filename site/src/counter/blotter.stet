@@ -4,6 +4,7 @@ import ../desk
 import ../drying/clock
 import ../drying/setting { LetItSet }
 import ../rules/standing { Standing }
+import ../saves/saves
 
 const hurry_seconds = 15
 
@@ -22,7 +23,7 @@ pub view Blotter() {
     <div class="countdown">
       <b role="timer">"Dries in {@left / 60}:{(@left % 60).zero_pad(2)}"</b>
       <label>
-        <input type="checkbox" checked={desk.is_kept_wet} on.change={desk.keep_wet(checked)}/>
+        <input type="checkbox" checked={saves.is_kept_wet} on.change={saves.keep_wet(checked)}/>
         "Keep it wet"
       </label>
     </div>

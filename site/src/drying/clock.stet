@@ -1,6 +1,7 @@
 // The clock by which wet fluid sets if it's left alone.
 import ../desk
 import ../papers
+import ../saves/saves
 import ./last_used
 import ./setting
 
@@ -13,7 +14,7 @@ pub live drying_seconds = least_drying_seconds + seconds_per_plea * desk.pleas.s
 pub live seconds_left = @drying_seconds - @seconds_dried
 
 task dry_slowly {
-  run while desk.is_loaded and desk.phase == :wet
+  run while saves.is_loaded and desk.phase == :wet
   restart on desk.turns
 
   @seconds_dried = 0
@@ -22,7 +23,7 @@ task dry_slowly {
 
     // Nothing should become permanent while the player is looking elsewhere.
     is_watching = last_used.is_this_window and Window.is_visible() and papers.in_hand is none
-    if is_watching and not desk.is_kept_wet { @seconds_dried += 1 }
+    if is_watching and not saves.is_kept_wet { @seconds_dried += 1 }
   }
 
   setting.let_dry_if_settled()

@@ -3,6 +3,7 @@
 import icons { Icon }
 import ../desk
 import ../rules/week { Move }
+import ../saves/saves
 
 const settling_time = 2s
 
@@ -13,7 +14,7 @@ live is_settled = @settled_turns == desk.turns
 var is_opening = true
 
 task settle {
-  run while desk.is_loaded
+  run while saves.is_loaded
   restart on desk.turns
 
   // Fluid that's wet as the page opens needn't wait.
@@ -30,7 +31,7 @@ task settle {
 // since another window may have painted only just now.
 pub fn let_dry_if_settled() {
   settled = @settled_turns
-  desk.play_if(:let_dry, newest => settled == desk.turns_in(newest))
+  saves.add_if(:let_dry, newest => settled == desk.turns_in(newest))
 }
 
 // This isn't `disabled` while the fluid settles, so that it can still take the focus.

@@ -5,6 +5,7 @@ import ../desk
 import ../rules/reckoning
 import ../rules/visits
 import ../rules/week { Day }
+import ../saves/saves
 import ../story/cast
 import ../story/town
 import ../story/visitors
@@ -64,7 +65,7 @@ fn what_became_of_the_visitor(day: Day) -> Text {
 action ask_to_begin_again() {
   skip if running
 
-  finished = desk.moves
+  finished = saves.moves
   detail = "A new clerk will start on Monday, and this town will be forgotten, even by you."
   if await dialog.confirm(
     "Begin again?",
@@ -72,6 +73,6 @@ action ask_to_begin_again() {
     accept: "Forget it all",
     is_destructive: true,
   ) {
-    desk.begin_again(finished)
+    saves.begin_again(finished)
   }
 }

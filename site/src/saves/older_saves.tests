@@ -1,5 +1,5 @@
 import test_tabs { BrowserTab, css, open_blank_tab, role, wait }
-import ./steps { dry_years }
+import ../steps { dry_years }
 
 with test_tabs
 

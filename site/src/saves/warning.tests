@@ -1,6 +1,6 @@
 // The warning that a move couldn't be saved.
 import test_tabs { BrowserTab, css, role, wait }
-import ./steps { dry_years, is_on_screen, let_it_set, open_office, paint_the_longest_notice }
+import ../steps { dry_years, is_on_screen, let_it_set, open_office, paint_the_longest_notice }
 
 with test_tabs
 

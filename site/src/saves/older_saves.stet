@@ -1,4 +1,19 @@
 // An older page saved in the area :local, where a crash can undo a minute of play.
+import json
+import ../rules/saving { Saved }
+
+// An older page's game, if the browser wouldn't let it be carried over. Play goes on from there.
+var stranded_text: Text? = none
+
+// This is a new game if none is stranded, and none if the stranded one can't be read.
+pub live stranded: Saved? = match @stranded_text {
+  some(text) => json.try_decode<Saved>(text)
+  none => Saved()
+}
+
+pub fn carry_game_over(key: Str) { @stranded_text = carry_over(key) }
+
+pub fn forget_stranded() { @stranded_text = none }
 
 // Moves what it saved under a key to :unsent. If the browser won't save that, it's returned.
 pub fn carry_over(key: Str) -> Text? {

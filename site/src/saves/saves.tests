@@ -1,6 +1,6 @@
 // What's left of a game after a crash. test/crashes.mjs kills a real browser.
 import test_tabs { BrowserTab, css, open_tab }
-import ./steps { entries, let_it_set, no_doctor, open_office, promise_ruth, your_word }
+import ../steps { entries, let_it_set, no_doctor, open_office, promise_ruth, your_word }
 
 with test_tabs
 
