@@ -1,6 +1,7 @@
 import test_tabs { BrowserTab, TabStorageArea, css, role, wait }
 import ./steps {
-  correct, entries, grant, let_it_set, open_entry, open_office, refuse, set_and_go_home, years,
+  correct, dry_years, entries, grant, let_it_set, open_entry, open_office, refuse, set_and_go_home,
+  words_for, years,
 }
 
 with test_tabs
@@ -26,7 +27,7 @@ test "left alone, a correction that changes four lives dries in ninety seconds, 
   wait(1s)
   expect not tab.is_visible("Wipe it off")
   tab.reload()
-  expect tab.texts(css(".mark-dry_patch .date b")) == ["1929", "1965"]
+  expect dry_years(tab) == ["1929", "1965"]
   open_entry(tab, "reaches the Minister")
   expect tab.is_visible("This has dried, and can never be changed.")
   expect tab.count(css(".details .brush")) == 0
@@ -98,7 +99,7 @@ test "however a saved game is spoiled, its dry correction shows or the player is
     tab.store(:unsent, "withy-cross", none)
     tab.store(area, "withy-cross", text)
     tab.reload()
-    is_lost = not tab.texts(css(".mark-dry_patch .date b")).has("1931")
+    is_lost = not dry_years(tab).has("1931")
     expect (text, tab.is_visible(css(".unread"))) == (text, is_lost)
   }
 }
@@ -188,11 +189,6 @@ test "a finished week that the first release saved still has its corrections, an
     :colin_enlists, :peter_weds_june, :colin_killed, :robin_born, :ruth_buys_regal, :walter_dies,
     :edith_widowed,
   ])
-}
-
-fn words_for(events: [Event]) -> List<Text> {
-  found = town.as_found()
-  events.map(event => found.wording(event).text)
 }
 
 test "in a browser that won't save, the fluid still dries by itself" {

@@ -1,33 +1,29 @@
 // The counter's footer sticks to the foot of the window, over whatever of the counter is there.
 import test_tabs { BrowserTab, css }
 import ./steps {
-  grant, is_on_screen, open_office, paint_baths, paint_the_longest_notice, refuse,
+  footer, grant, is_in_view, open_office, paint_baths, paint_the_longest_notice, refuse,
   tuesday_owing_ruth,
 }
 
 with test_tabs
 
-fn is_in_view(tab: BrowserTab, target: Str, width: Int, height: Int) -> Bool {
-  box = tab.bounding_box(target)
-  is_on_screen(box, width, height) and not box.overlaps(tab.bounding_box(css(".counter > footer")))
-}
-
 test "Ruth's whole plea shows with the notice, without scrolling" {
   set_time_limit(120s)
-  (width, height) = each((1280, 720), (1366, 768), (1920, 950))
+  screen = each((1280, 720), (1366, 768), (1920, 950))
   tab = tuesday_owing_ruth()
-  tab.resize(width, height)
+  tab.resize(screen.0, screen.1)
   paint_baths(tab)
   words = css(".said", text: "“This is the picture I’d sit through twice. Let it run.”")
 
   // Finding the wording may have scrolled the page, so this looks again from its very top.
   for _ in 0..2 {
     for target in [css(".reminders"), css(".two-lives"), words, "Next, please"] {
-      expect (target, is_in_view(tab, target, width, height)) == (target, true)
+      expect (target, is_in_view(tab.bounding_box(target), screen, cover: footer(tab)))
+        == (target, true)
     }
 
     for target in [css(".stakes"), "Let it set"] {
-      expect is_on_screen(tab.bounding_box(target), width, height)
+      expect is_in_view(tab.bounding_box(target), screen)
     }
 
     tab.scroll_by(css(".countdown"), 0.0, -5000.0)
@@ -35,12 +31,12 @@ test "Ruth's whole plea shows with the notice, without scrolling" {
 }
 
 // Tabs from the window to the counter's footer, and gives the controls that stayed hidden.
-fn hidden_stops(tab: BrowserTab, width: Int, height: Int) -> List<Text> {
+fn hidden_stops(tab: BrowserTab, screen: (Int, Int)) -> List<Text> {
   var hidden = List<Text>()
   tab.press_in("Year", "tab")
   while tab.count(css(".counter > footer :focus")) == 0 {
     is_control = tab.count(css("[role=tabpanel]:focus")) == 0
-    if is_control and not is_in_view(tab, css(":focus"), width, height) {
+    if is_control and not is_in_view(tab.bounding_box(css(":focus")), screen, cover: footer(tab)) {
       hidden += tab.texts(css(":focus"))
     }
 
@@ -61,12 +57,10 @@ test "whatever is tabbed to in a plea comes into view, on any screen and under a
   }
 
   // Each screen has another speaker.
-  for (width, height) in [
-    (900, 500), (900, 700), (1280, 600), (1280, 720), (1920, 950), (360, 640),
-  ] {
-    tab.resize(width, height)
+  for screen in [(900, 500), (900, 700), (1280, 600), (1280, 720), (1920, 950), (360, 640)] {
+    tab.resize(screen.0, screen.1)
     tab.scroll_by(css(".countdown"), 0.0, -5000.0)
-    expect (width, height, hidden_stops(tab, width, height)) == (width, height, [])
+    expect (screen, hidden_stops(tab, screen)) == (screen, [])
     tab.press_in("Next, please", "enter")
   }
 }
@@ -80,9 +74,9 @@ test "so does whatever is tabbed to in a request, even over a refusal" {
     refuse(tab)
   }
 
-  for (width, height) in [(900, 500), (1280, 600), (1280, 660), (360, 640), (360, 740)] {
-    tab.resize(width, height)
+  for screen in [(900, 500), (1280, 600), (1280, 660), (360, 640), (360, 740)] {
+    tab.resize(screen.0, screen.1)
     tab.scroll_by(css(".counter > footer"), 0.0, -5000.0)
-    expect (width, height, hidden_stops(tab, width, height)) == (width, height, [])
+    expect (screen, hidden_stops(tab, screen)) == (screen, [])
   }
 }

@@ -1,19 +1,16 @@
 // No claim says what a view draws, so these read the spec's rules back from the page.
 import json
 import test_tabs { BrowserTab, css, wait }
-import ./rules/register { Register }
 import ./rules/saving { Saved }
 import ./rules/week { Move, replay }
-import ./steps { correct, let_it_set, load, open_office, save_from_another_tab }
+import ./steps {
+  correct, dry_years, let_it_set, load, open_office, save_from_another_tab, words_for,
+}
 import ./story/cast
 import ./story/events { Event }
 import ./story/town
 
 with test_tabs
-
-fn words_in(register: Register, history: [Event?]) -> List<Text> {
-  history.filter_map(entry => entry).map(event => register.wording(event).text)
-}
 
 fn names_of_the_changed(before: [Event?], after: [Event?]) -> List<Text> {
   changed = Event.all.filter(event => before.has(some(event)) != after.has(some(event)))
@@ -29,15 +26,15 @@ test "each of Monday's corrections shows its history and its whole queue, and wi
   for at, entry in found.ink {
     for wording in found.alternatives(at) {
       painted = replay(found, cast.everyone, [:paint(wording.event)]).register
-      correct(tab, words_in(found, [entry])[0], wording.text)
+      correct(tab, words_for([entry])[0], wording.text)
       expect tab.texts(css(".mark-wet_patch .words")) == [wording.text]
       expect tab.texts(css(".queue .name")).sorted()
         == names_of_the_changed(found.ink, painted.entries())
 
       tab.click("All entries")
-      expect tab.texts(css(".entry .words:not(.blank)")) == words_in(found, painted.entries())
+      expect tab.texts(css(".entry .words:not(.blank)")) == words_for(painted.entries())
       expect tab.texts(css(".entry del"))
-        == words_in(found, found.ink.filter(it => not painted.entries().has(it)))
+        == words_for(found.ink.filter(it => not painted.entries().has(it)))
 
       tab.click("Wipe it off")
       expect tab.texts(css(".entry > button")) == book and tab.texts(css(".street text")) == signs
@@ -64,7 +61,7 @@ test "Monday's correction is still dry after a thousand moves, and Tuesday's can
   tab.click("Paint it in")
   let_it_set(tab)
   tab.reload()
-  expect tab.texts(css(".mark-dry_patch .date b")) == ["1929", "1952", "1958"]
+  expect dry_years(tab) == ["1929", "1952", "1958"]
   expect saved_moves(tab) == moves + [:paint(:house_to_clement), :let_dry]
 }
 
@@ -72,9 +69,9 @@ test "Monday's correction is still dry after a thousand moves, and Tuesday's can
 test "if one tab wipes just as another lets it set, the first to be saved wins" {
   tab = open_office()
   load(tab, [:paint(:train_caught), :let_dry, :wipe])
-  expect tab.texts(css(".mark-dry_patch .date b")) == ["1929", "1931"]
+  expect dry_years(tab) == ["1929", "1931"]
   load(tab, [:paint(:train_caught), :wipe, :let_dry])
-  expect tab.texts(css(".mark-dry_patch .date b")) == ["1929"] and tab.is_visible("Paint it in")
+  expect dry_years(tab) == ["1929"] and tab.is_visible("Paint it in")
 }
 
 test "one tab's clock doesn't dry the correction that another has just painted in its place" {

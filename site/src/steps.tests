@@ -5,11 +5,16 @@ import ./rules/saving { Saved }
 import ./rules/week { Move }
 import ./story/events { Event }
 import ./story/people { Person }
+import ./story/town
 
 pub fn open_office() -> BrowserTab {
   tab = open_tab("/")
   tab.click("Open the counter")
   tab
+}
+
+pub fn click_each(tab: BrowserTab, labels: [Str]) {
+  for label in labels { tab.click(label) }
 }
 
 pub fn open_entry(tab: BrowserTab, words: Str) { tab.click(css(".entry > button", showing: words)) }
@@ -19,6 +24,12 @@ pub fn years(tab: BrowserTab) -> List<Text> { tab.texts(css(".entry .date b")) }
 pub fn dry_years(tab: BrowserTab) -> List<Text> { tab.texts(css(".mark-dry_patch .date b")) }
 
 pub fn entries(tab: BrowserTab) -> List<Text> { tab.texts(css(".entry .words")) }
+
+// How the register words these entries, leaving out the blank ones.
+pub fn words_for(history: [Event?]) -> List<Text> {
+  found = town.as_found()
+  history.filter_map(entry => entry).map(event => found.wording(event).text)
+}
 
 // Paints over the entry that has some words, with the wording that has some others.
 pub fn correct(tab: BrowserTab, old_words: Str, new_words: Str) {
@@ -123,9 +134,16 @@ pub fn paint_the_longest_notice(tab: BrowserTab) {
   expect tab.count(css(".stakes li")) == 4
 }
 
-pub fn is_on_screen(box: BoundingBox, width: Int, height: Int) -> Bool {
+// The counter's footer sticks to the foot of the window, over whatever else is there.
+pub fn footer(tab: BrowserTab) -> BoundingBox { tab.bounding_box(css(".counter > footer")) }
+
+// Whether all of a box is on a screen of this width and height, and none of it is under `cover`.
+pub fn is_in_view(box: BoundingBox, screen: (Int, Int), cover: BoundingBox? = none) -> Bool {
+  (width, height) = screen
+  is_covered = cover is some(other) and box.overlaps(other)
   0.0 <= box.x
     and box.x + box.width <= F64(width)
     and 0.0 <= box.y
     and box.y + box.height <= F64(height)
+    and not is_covered
 }

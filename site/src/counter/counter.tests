@@ -1,28 +1,28 @@
 import test_tabs { BrowserTab, css, wait }
 import ../steps {
-  correct, day, give_word, load, no_doctor, open_office, paint_baths, paint_the_longest_notice,
-  set_and_go_home, tuesday_owing_ruth,
+  correct, day, footer, give_word, is_in_view, load, no_doctor, open_office, paint_baths,
+  paint_the_longest_notice, set_and_go_home, tuesday_owing_ruth,
 }
 import ../story/town
 
 with test_tabs
 
+const phone = (360, 640)
+
 fn open_on_a_phone() -> BrowserTab {
   tab = open_office()
-  tab.resize(360, 640)
+  tab.resize(phone.0, phone.1)
   tab
 }
 
-// The fold is the top of the blotter, which covers the foot of the screen.
 fn expect_street_and_first_memory(tab: BrowserTab, case: Str, reminders: Int = 0) {
   memory = tab.bounding_boxes(css(".memory .citation"))[0]
   street = tab.bounding_box(css("#glass"))
-  fold = tab.bounding_box(css(".blotter")).y
-  expect (case, memory.y >= 0.0, memory.y + memory.height <= fold) == (case, true, true)
+  expect (case, is_in_view(memory, phone, cover: footer(tab))) == (case, true)
   expect (case, tab.count(css(".reminders li"))) == (case, reminders)
   if reminders > 0 {
     box = tab.bounding_box(css(".reminders"))
-    expect (case, box.y >= 0.0, box.y + box.height <= fold) == (case, true, true)
+    expect (case, is_in_view(box, phone, cover: footer(tab))) == (case, true)
   }
 
   expect (case, street.y + street.height >= 80.0) == (case, true)
@@ -91,7 +91,7 @@ test "so do the longest reminder, and the most that one person can bring" {
 
 test "the warning of a failed save pushes none of them out of sight" {
   tab = tuesday_owing_ruth()
-  tab.resize(360, 640)
+  tab.resize(phone.0, phone.1)
   tab.set_storage_full(true)
   paint_baths(tab)
   wait(1s)
@@ -103,8 +103,7 @@ test "the answer to a promise shows on a phone" {
   tab = open_on_a_phone()
   tab.click("Paint it in")
   give_word(tab, "Ruth", no_doctor)
-  answer = tab.bounding_box(css(".answer"))
-  expect 0.0 <= answer.y and answer.y + answer.height <= tab.bounding_box(css(".blotter")).y
+  expect is_in_view(tab.bounding_box(css(".answer")), phone, cover: footer(tab))
 }
 
 test "the letter is read again from its top on a phone" {

@@ -1,7 +1,8 @@
 // "Let it set" waits for two seconds after painting.
 import test_tabs { BrowserTab, css, wait }
 import ../steps {
-  dry_years, give_word, no_doctor, open_entry, open_office, refuse, speaker, tuesday_owing_ruth,
+  click_each, dry_years, give_word, no_doctor, open_entry, open_office, refuse, speaker,
+  tuesday_owing_ruth,
 }
 
 with test_tabs
@@ -79,7 +80,7 @@ fn paint(tab: BrowserTab, painting: Painting) {
 // A screen reader clicks with no pointer and no key.
 type Press = mouse | finger | enter | space | screen_reader
 
-fn press(tab: BrowserTab, way: Press, held_for: Duration = 0s) {
+fn press_let_it_set(tab: BrowserTab, way: Press, held_for: Duration = 0s) {
   match way {
     :mouse => {
       tab.hover("Let it set")
@@ -116,13 +117,13 @@ test "however it was painted, no press sets it within two seconds, and any press
   paint(tab, painting)
   for pause in [0ms, 700ms, 1250ms] {
     wait(pause)
-    press(tab, way)
+    press_let_it_set(tab, way)
     expect is_wet(tab) and looks_unavailable(tab)
   }
 
   wait(100ms)
   expect not looks_unavailable(tab)
-  press(tab, way)
+  press_let_it_set(tab, way)
   expect dry_years(tab) == ["1929", "1931"]
 }
 
@@ -132,9 +133,9 @@ test "a press that begins within the two seconds does nothing, even if it ends a
   tab = open_office()
   tab.click("Paint it in")
   wait(1900ms)
-  press(tab, way, held_for: 200ms)
+  press_let_it_set(tab, way, held_for: 200ms)
   expect is_wet(tab)
-  press(tab, way)
+  press_let_it_set(tab, way)
   expect dry_years(tab) == ["1929", "1931"]
 }
 
@@ -148,7 +149,7 @@ test "the two seconds run whatever stops the clock, and a promise doesn't start 
   give_word(tab, "Ruth", no_doctor)
   expect looks_unavailable(tab)
   wait(100ms)
-  press(tab, :enter)
+  press_let_it_set(tab, :enter)
   expect dry_years(tab) == ["1929", "1931"]
 }
 
@@ -156,10 +157,10 @@ test "a reload doesn't wait, but the next correction does" {
   tab = open_office()
   tab.click("Paint it in")
   tab.reload()
-  press(tab, :enter)
+  press_let_it_set(tab, :enter)
   tab.click("Lock up for the night")
   tab.click("Paint it in")
-  press(tab, :enter)
+  press_let_it_set(tab, :enter)
   expect is_wet(tab)
 }
 
@@ -169,7 +170,7 @@ test "the same correction waits again in the next week, however fast this one wa
   wait(2s)
   tab.click("Wipe it off")
   refuse(tab, days: 6)
-  for label in ["Begin again", "Forget it all", "Paint it in"] { tab.click(label) }
-  press(tab, :enter)
+  click_each(tab, ["Begin again", "Forget it all", "Paint it in"])
+  press_let_it_set(tab, :enter)
   expect is_wet(tab)
 }

@@ -1,5 +1,5 @@
 import test_tabs { BrowserTab, css, role }
-import ../steps { correct, entries, grant, open_office, refuse, set_and_go_home, speaker }
+import ../steps { correct, dry_years, entries, grant, open_office, refuse, set_and_go_home }
 
 with test_tabs
 
@@ -75,7 +75,7 @@ test "a question that was left open on Sunday doesn't forget the week that anoth
   other.click("Forget it all")
   grant(other)
   tab.click("Forget it all")
-  expect other.texts(css(".mark-dry_patch .date b")) == ["1929", "1931"]
+  expect dry_years(other) == ["1929", "1931"]
 }
 
 test "a week whose last days couldn't be saved can still be begun again" {

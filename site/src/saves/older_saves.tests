@@ -1,5 +1,5 @@
 import test_tabs { BrowserTab, css, open_blank_tab, role, wait }
-import ../steps { dry_years }
+import ../steps { click_each, dry_years }
 
 with test_tabs
 
@@ -14,10 +14,6 @@ fn open_older(game: Str, is_full: Bool = false, is_kept_wet: Bool = false) -> Br
   tab
 }
 
-fn press(tab: BrowserTab, labels: [Str]) {
-  for label in labels { tab.click(label) }
-}
-
 test "an older page's game carries over, and stays forgotten once it's begun again" {
   set_time_limit(120s)
   tab = open_older(monday, is_full: each(false, true))
@@ -26,10 +22,10 @@ test "an older page's game carries over, and stays forgotten once it's begun aga
   expect dry_years(tab) == ["1929", "1931"]
   tab.set_storage_full(each(false, true))
   for _ in 0..5 {
-    press(tab, ["Say it can’t be done", "Lock up for the night"])
+    click_each(tab, ["Say it can’t be done", "Lock up for the night"])
   }
 
-  press(tab, ["Begin again", "Forget it all"])
+  click_each(tab, ["Begin again", "Forget it all"])
   expect tab.has_text(css(".today"), "Monday") and dry_years(tab) == ["1929"]
   tab.reload()
   expect tab.has_text(css(".today"), "Monday") and dry_years(tab) == ["1929"]
@@ -66,7 +62,7 @@ test "an older page's game that can't be read gets its notice, until the player 
   tab = open_older(`{"moves": ["burn_it"]}`, is_full: each(false, true))
   tab.reload()
   expect tab.is_visible(css(".unread"))
-  press(tab, ["Open the counter", "Paint it in"])
+  click_each(tab, ["Open the counter", "Paint it in"])
   expect tab.count(css(".unread")) == 0
 }
 
