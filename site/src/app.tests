@@ -21,16 +21,6 @@ test "a new clerk is met by the letter, but one who has begun isn't" {
   expect not tab.is_visible("To the new clerk") and speaker(tab) == "Edith Marsh"
 }
 
-test "the fluid waits while the letter is read again" {
-  tab = open_office()
-  tab.click("Paint it in")
-  tab.click("How it works")
-  wait(20.5s)
-  tab.click("Back to work")
-  wait(3s)
-  expect tab.is_visible("Dries in 1:57")
-}
-
 test "on a phone, nothing overflows, and the window turns toward what has changed" {
   tab = open_office()
   tab.resize(360, 740)

@@ -1,7 +1,7 @@
 import test_tabs { BrowserTab, TabStorageArea, css, role, wait }
 import ./steps {
-  correct, dry_years, entries, grant, let_it_set, open_entry, open_office, refuse, set_and_go_home,
-  words_for, years,
+  correct, dry_years, entries, grant, let_it_set, open_entry, open_office, refuse, saved_text,
+  set_and_go_home, words_for, years,
 }
 
 with test_tabs
@@ -15,46 +15,6 @@ test "painting shows the entries that change, and wiping restores every one" {
   expect tab.texts(css(".entry del"))[1] == "The last train leaves Withy Cross."
   tab.click("Wipe it off")
   expect entries(tab) == found and tab.count(css(".entry del")) == 0
-}
-
-test "left alone, a correction that changes four lives dries in ninety seconds, for good" {
-  set_time_limit(120s)
-  tab = open_office()
-  correct(tab, "want of a stamp", "reaches the Minister")
-  expect tab.is_visible("Dries in 1:30")
-  wait(89.5s)
-  expect tab.is_visible("Dries in 0:01")
-  wait(1s)
-  expect not tab.is_visible("Wipe it off")
-  tab.reload()
-  expect dry_years(tab) == ["1929", "1965"]
-  open_entry(tab, "reaches the Minister")
-  expect tab.is_visible("This has dried, and can never be changed.")
-  expect tab.count(css(".details .brush")) == 0
-}
-
-test "the fluid doesn't dry while it's kept wet, or while the tab is hidden" {
-  set_time_limit(120s)
-  tab = open_office()
-  correct(tab, "want of a stamp", "reaches the Minister")
-  tab.click("Keep it wet")
-  wait(2m)
-  tab.click("Keep it wet")
-  tab.hide()
-  wait(2m)
-  tab.show()
-  expect tab.is_visible("Dries in 1:30")
-}
-
-test "a second try gets the whole of its own drying time" {
-  tab = open_office()
-  correct(tab, "want of a stamp", "reaches the Minister")
-  wait(85s)
-  tab.click("Wipe it off")
-  wait(10s)
-  correct(tab, "darts final", "stays at the mill")
-  wait(10.5s)
-  expect tab.texts(role(:timer)) == ["Dries in 1:05"]
 }
 
 test "nothing else can be painted while one correction is wet" {
@@ -104,14 +64,6 @@ test "however a saved game is spoiled, its dry correction shows or the player is
   }
 }
 
-test "what's kept wet in one tab is kept wet in the other, and after a reload" {
-  (tab, other) = (open_office(), open_office())
-  tab.click("Paint it in")
-  tab.click("Keep it wet")
-  tab.reload()
-  expect tab.is_checked("Keep it wet") and other.is_checked("Keep it wet")
-}
-
 test "the game can be played in a browser that won't save it" {
   tab = open_office()
   tab.set_storage_full(true)
@@ -120,8 +72,6 @@ test "the game can be played in a browser that won't save it" {
   tab.press_in("Let it set", "enter")
   expect tab.is_visible("has forgotten asking")
 }
-
-fn saved_text(tab: BrowserTab) -> Text? { tab.stored(:unsent, "withy-cross") }
 
 test "each move is saved after the others, and keeping the fluid wet leaves them alone" {
   tab = open_office()
@@ -189,15 +139,4 @@ test "a finished week that the first release saved still has its corrections, an
     :colin_enlists, :peter_weds_june, :colin_killed, :robin_born, :ruth_buys_regal, :walter_dies,
     :edith_widowed,
   ])
-}
-
-test "in a browser that won't save, the fluid still dries by itself" {
-  set_time_limit(120s)
-  tab = open_office()
-  tab.set_storage_full(true)
-  tab.reload()
-  tab.click("Open the counter")
-  tab.click("Paint it in")
-  wait(120.5s)
-  expect tab.is_visible("has forgotten asking")
 }

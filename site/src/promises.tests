@@ -4,7 +4,7 @@ import test_tabs { BrowserTab, css, wait }
 import ./rules/saving { Saved }
 import ./rules/week { Move, replay }
 import ./steps {
-  correct, dry_years, let_it_set, load, open_office, save_from_another_tab, words_for,
+  correct, dry_years, let_it_set, load, open_office, save_from_another_tab, saved_moves, words_for,
 }
 import ./story/cast
 import ./story/events { Event }
@@ -46,10 +46,6 @@ test "each of Monday's corrections shows its history and its whole queue, and wi
   expect tried == 14
 }
 
-fn saved_moves(tab: BrowserTab) -> List<Move> {
-  json.decode<Saved>(tab.stored(:unsent, "withy-cross") else panic("nothing is saved")).moves
-}
-
 const monday: List<Move> = [:paint(:edith_steps_in), :let_dry, :go_home]
 
 test "Monday's correction is still dry after a thousand moves, and Tuesday's can join it" {
@@ -72,21 +68,6 @@ test "if one tab wipes just as another lets it set, the first to be saved wins" 
   expect dry_years(tab) == ["1929", "1931"]
   load(tab, [:paint(:train_caught), :wipe, :let_dry])
   expect dry_years(tab) == ["1929"] and tab.is_visible("Paint it in")
-}
-
-test "one tab's clock doesn't dry the correction that another has just painted in its place" {
-  set_time_limit(120s)
-  (tab, other) = (open_office(), open_office())
-  correct(tab, "darts final", "stays at the mill")
-  wait(72.5s)
-  expect tab.is_visible("Dries in 0:03")
-  other.store(
-    :unsent,
-    "withy-cross",
-    `{"moves":[{"paint":"frank_stays"},"wipe",{"paint":"petition_arrives"}]}`,
-  )
-  wait(20.5s)
-  expect tab.is_visible("Dries in 1:10") and saved_moves(tab).size == 3
 }
 
 fn idle_days(count: Int) -> List<Move> {

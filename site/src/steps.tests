@@ -108,6 +108,12 @@ pub fn refuse(tab: BrowserTab, days: Int = 1) {
   }
 }
 
+pub fn saved_text(tab: BrowserTab) -> Text? { tab.stored(:unsent, "withy-cross") }
+
+pub fn saved_moves(tab: BrowserTab) -> List<Move> {
+  json.decode<Saved>(saved_text(tab) else panic("nothing is saved")).moves
+}
+
 pub fn save_from_another_tab(tab: BrowserTab, moves: [Move]) {
   var saved = Saved()
   for move in moves { saved.add(move) }

@@ -29,18 +29,6 @@ test "wiping takes the promise with it" {
   expect your_word(tab) == []
 }
 
-test "the clock waits while my word is read, and a promise stands if the fluid dries by itself" {
-  set_time_limit(120s)
-  tab = promise_ruth()
-  tab.click("Your word")
-  expect tab.is_visible("Your word to Ruth will stand once the fluid sets.")
-  wait(10s)
-  tab.click("Back to work")
-  expect tab.texts(role(:timer)) == ["Dries in 2:00"]
-  wait(120.5s)
-  expect your_word(tab) == ["Ruth Sallow", no_doctor, "owed"]
-}
-
 test "one promise is kept, and another is owed until Saturday's correction has gone" {
   set_time_limit(120s)
   tab = promise_ruth()

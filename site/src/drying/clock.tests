@@ -1,10 +1,109 @@
 import random
 import test_tabs { BrowserTab, css, open_tab, role, wait }
-import ../steps { correct, dry_years, give_word, let_it_set, no_doctor, open_office, your_word }
+import ../steps {
+  correct, dry_years, give_word, let_it_set, no_doctor, open_entry, open_office, promise_ruth,
+  saved_moves, your_word,
+}
 
 with test_tabs
 
 fn clocks(windows: [BrowserTab]) -> List<Text> { windows.flat_map(tab => tab.texts(role(:timer))) }
+
+test "left alone, a correction that changes four lives dries in ninety seconds, for good" {
+  set_time_limit(120s)
+  tab = open_office()
+  correct(tab, "want of a stamp", "reaches the Minister")
+  expect tab.is_visible("Dries in 1:30")
+  wait(89.5s)
+  expect tab.is_visible("Dries in 0:01")
+  wait(1s)
+  expect not tab.is_visible("Wipe it off")
+  tab.reload()
+  expect dry_years(tab) == ["1929", "1965"]
+  open_entry(tab, "reaches the Minister")
+  expect tab.is_visible("This has dried, and can never be changed.")
+  expect tab.count(css(".details .brush")) == 0
+}
+
+test "the clock warns of its last fifteen seconds, and then the fluid sets by itself" {
+  set_time_limit(120s)
+  tab = open_office()
+  correct(tab, "darts final", "stays at the mill")
+  expect clocks([tab]) == ["Dries in 1:15"]
+  wait(59.5s)
+  expect clocks([tab]) == ["Dries in 0:16"] and tab.count(css(".hurry")) == 0
+  expect not tab.has_text(role(:status), "The fluid is nearly dry.")
+  wait(1s)
+  expect tab.texts(css(".hurry [role=timer]")) == ["Dries in 0:15"]
+  expect tab.has_text(role(:status), "The fluid is nearly dry.")
+  wait(15s)
+  expect tab.is_visible("The fluid is dry. It has always been this way.")
+}
+
+test "a second try gets the whole of its own drying time" {
+  tab = open_office()
+  correct(tab, "want of a stamp", "reaches the Minister")
+  wait(85s)
+  tab.click("Wipe it off")
+  wait(10s)
+  correct(tab, "darts final", "stays at the mill")
+  wait(10.5s)
+  expect tab.texts(role(:timer)) == ["Dries in 1:05"]
+}
+
+test "the fluid doesn't dry while it's kept wet, or while the tab is hidden" {
+  set_time_limit(120s)
+  tab = open_office()
+  correct(tab, "want of a stamp", "reaches the Minister")
+  tab.click("Keep it wet")
+  wait(2m)
+  tab.click("Keep it wet")
+  tab.hide()
+  wait(2m)
+  tab.show()
+  expect tab.is_visible("Dries in 1:30")
+}
+
+test "the fluid waits while the letter is read again" {
+  tab = open_office()
+  tab.click("Paint it in")
+  tab.click("How it works")
+  wait(20.5s)
+  tab.click("Back to work")
+  wait(3s)
+  expect tab.is_visible("Dries in 1:57")
+}
+
+test "the clock waits while my word is read, and a promise stands if the fluid dries by itself" {
+  set_time_limit(120s)
+  tab = promise_ruth()
+  tab.click("Your word")
+  expect tab.is_visible("Your word to Ruth will stand once the fluid sets.")
+  wait(10s)
+  tab.click("Back to work")
+  expect tab.texts(role(:timer)) == ["Dries in 2:00"]
+  wait(120.5s)
+  expect your_word(tab) == ["Ruth Sallow", no_doctor, "owed"]
+}
+
+test "in a browser that won't save, the fluid still dries by itself" {
+  set_time_limit(120s)
+  tab = open_office()
+  tab.set_storage_full(true)
+  tab.reload()
+  tab.click("Open the counter")
+  tab.click("Paint it in")
+  wait(120.5s)
+  expect tab.is_visible("has forgotten asking")
+}
+
+test "what's kept wet in one tab is kept wet in the other, and after a reload" {
+  (tab, other) = (open_office(), open_office())
+  tab.click("Paint it in")
+  tab.click("Keep it wet")
+  tab.reload()
+  expect tab.is_checked("Keep it wet") and other.is_checked("Keep it wet")
+}
 
 test "another window doesn't dry the fluid while the letter is read in this one" {
   set_time_limit(240s)
@@ -42,6 +141,21 @@ test "once the window that painted is closed, the other's clock stands until it'
   expect clocks([b]) == ["Dries in 0:01"]
   wait(1s)
   expect dry_years(b) == ["1929", "1931"]
+}
+
+test "one tab's clock doesn't dry the correction that another has just painted in its place" {
+  set_time_limit(120s)
+  (tab, other) = (open_office(), open_office())
+  correct(tab, "darts final", "stays at the mill")
+  wait(72.5s)
+  expect tab.is_visible("Dries in 0:03")
+  other.store(
+    :unsent,
+    "withy-cross",
+    `{"moves":[{"paint":"frank_stays"},"wipe",{"paint":"petition_arrives"}]}`,
+  )
+  wait(20.5s)
+  expect tab.is_visible("Dries in 1:10") and saved_moves(tab).size == 3
 }
 
 // Two windows that paint at the same instant can leave this: as many moves, but another correction.
@@ -144,19 +258,4 @@ fn finish_step(tab: BrowserTab, step: Step) {
     :hide => tab.show()
     else => {}
   }
-}
-
-test "the clock warns of its last fifteen seconds, and then the fluid sets by itself" {
-  set_time_limit(120s)
-  tab = open_office()
-  correct(tab, "darts final", "stays at the mill")
-  expect clocks([tab]) == ["Dries in 1:15"]
-  wait(59.5s)
-  expect clocks([tab]) == ["Dries in 0:16"] and tab.count(css(".hurry")) == 0
-  expect not tab.has_text(role(:status), "The fluid is nearly dry.")
-  wait(1s)
-  expect tab.texts(css(".hurry [role=timer]")) == ["Dries in 0:15"]
-  expect tab.has_text(role(:status), "The fluid is nearly dry.")
-  wait(15s)
-  expect tab.is_visible("The fluid is dry. It has always been this way.")
 }
