@@ -1,4 +1,4 @@
-import test_tabs { css, open_tab, role, wait }
+import test_tabs { css, open_tab, role }
 import ./steps { correct, dry_years, let_it_set, open_office, speaker }
 
 with test_tabs

@@ -1,4 +1,4 @@
-import test_tabs { css, role, wait }
+import test_tabs { css }
 import ../steps {
   colins_kit, correct, give_word, grant, let_it_set, listed, no_doctor, open_line, open_office,
   promise_ruth, refuse, set_and_go_home, viaduct, your_word,

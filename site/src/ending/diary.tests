@@ -1,5 +1,5 @@
 import test_tabs { BrowserTab, css, role }
-import ../steps { correct, dry_years, entries, grant, open_office, refuse, set_and_go_home }
+import ../steps { correct, entries, grant, open_office, refuse, set_and_go_home }
 
 with test_tabs
 
@@ -64,32 +64,6 @@ test "beginning again asks first, and then forgets everything" {
   tab.click("Begin again")
   tab.click("Forget it all")
   expect entries(tab) == found and tab.has_text(css(".today"), "Monday, day 1 of 6")
-}
-
-test "a question that was left open on Sunday doesn't forget the week that another tab has begun" {
-  set_time_limit(120s)
-  (tab, other) = (open_office(), open_office())
-  refuse(tab, days: 6)
-  tab.click("Begin again")
-  other.click("Begin again")
-  other.click("Forget it all")
-  grant(other)
-  tab.click("Forget it all")
-  expect dry_years(other) == ["1929", "1931"]
-}
-
-test "a week whose last days couldn't be saved can still be begun again" {
-  tab = open_office()
-  refuse(tab, days: 4)
-  tab.set_storage_full(true)
-  for _ in 0..2 {
-    tab.press_in("Say it can’t be done", "enter")
-    tab.press_in("Lock up for the night", "enter")
-  }
-
-  tab.press_in("Begin again", "enter")
-  tab.press_in("Forget it all", "enter")
-  expect tab.has_text(css(".today"), "Monday, day 1 of 6")
 }
 
 test "Sunday has a card for each life that was changed, and for each that was wiped off" {

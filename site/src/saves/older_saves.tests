@@ -1,5 +1,5 @@
 import test_tabs { BrowserTab, css, open_blank_tab, role, wait }
-import ../steps { click_each, dry_years }
+import ../steps { click_each, dry_years, entries, open_office, words_for }
 
 with test_tabs
 
@@ -72,4 +72,33 @@ test "what an older page saves later never replaces this page's game, even an un
   tab.store(:local, "withy-cross", monday)
   tab.reload()
   expect tab.has_text(css(".today"), "Monday") and dry_years(tab) == ["1929"]
+}
+
+test "a finished week that the first release saved still has its corrections, and its town" {
+  tab = open_office()
+  tab.store(
+    :local,
+    "withy-cross",
+    `{"moves":[{"paint":"train_caught"},"wipe",{"paint":"edith_steps_in"},"let_dry","go_home",`
+      + `{"paint":"house_to_clement"},"let_dry","go_home","close_counter","go_home",`
+      + `{"paint":"billet_at_inn"},"let_dry","go_home",{"paint":"wiring_blamed"},"let_dry",`
+      + `"go_home",{"paint":"petition_arrives"},"let_dry","go_home"]}`,
+  )
+  tab.reload()
+  expect tab.has_text(css(".today"), "Sunday")
+  expect tab.texts(css(".mark-dry_patch .words")) == words_for([
+    :quill_appointed, :billet_at_inn, :edith_steps_in, :house_to_clement, :wiring_blamed,
+    :petition_arrives,
+  ])
+  expect entries(tab) == words_for([
+    :quill_appointed, :train_missed, :edith_teaches, :finches_wed, :june_born, :peter_born,
+    :billet_at_inn, :inn_clock_mended, :walter_stationmaster, :dora_weds_stanley, :tomasz_weds_nora,
+    :colin_born, :bakery_signed_over, :stanley_builds, :vote_for_cinema, :regal_opens,
+    :edith_steps_in, :peter_swims, :flood, :peter_swims_home, :clement_arrives, :concrete_bridge,
+    :june_keeps_house, :clement_weds_ruth, :house_to_clement, :agnes_in_attic, :yellow_door,
+    :josie_born, :peter_hires_boats, :no_doctor, :josie_in_the_snow, :frank_plays_darts,
+    :mill_burns, :wiring_blamed, :stanley_bankrupt, :petition_arrives, :station_saved,
+    :colin_enlists, :peter_weds_june, :colin_killed, :robin_born, :ruth_buys_regal, :walter_dies,
+    :edith_widowed,
+  ])
 }
