@@ -155,6 +155,7 @@ It isn't proved that the page never panics. Two steps are proved never to: worki
 | drying/ | When fluid sets: the clock, which window's clock runs, and the two seconds' wait |
 | papers.stet | What the clerk has picked up to read |
 | street/, counter/, ledger/, ending/ | The views, whose styles are in site/styles |
+| layout/ | The tests of what fits on a screen. Other tests are beside the code that they check, and steps.tests has the helpers that page tests share |
 
 The page uses Stet's look, tabs, dialogs, tooltips, notices, list keys and icons. It leaves these parts:
 

@@ -1,9 +1,17 @@
-import test_tabs { BrowserTab, css, role, wait }
+import test_tabs { BrowserTab, css, open_tab, role, wait }
 import ../steps { correct, grant, open_office }
 
 with test_tabs
 
 fn shows(tab: BrowserTab, label: Str) -> Bool { tab.is_visible(role(:img, label)) }
+
+test "the street's signs follow from the register" {
+  tab = open_tab("/")
+  expect tab.texts(css(".street text")) == [
+    "CLOSED", "SURGERY", "THE FERRYMAN", "CRAKE, BUILDER", "CRAKE MOTORS", "OIL", "BINGO",
+    "EYES DOWN AT 7", "KEEP OUT",
+  ]
+}
 
 test "a correction redraws just the buildings and people that it changes" {
   tab = open_office()

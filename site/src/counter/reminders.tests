@@ -1,6 +1,6 @@
 // Facing the person whose promise the wet fluid would break.
 import test_tabs { BrowserTab, css, role }
-import ./steps {
+import ../steps {
   call, colins_kit, correct, give_word, no_doctor, open_line, open_office, paint_baths, refuse,
   set_and_go_home, speaker, tuesday_owing_ruth, viaduct,
 }

@@ -1,4 +1,5 @@
-import test_tabs { BrowserTab, css, wait }
+// What has to fit on a phone's screen.
+import test_tabs { BrowserTab, css, role, wait }
 import ../steps {
   correct, day, footer, give_word, is_in_view, load, no_doctor, open_office, paint_baths,
   paint_the_longest_notice, set_and_go_home, tuesday_owing_ruth,
@@ -110,4 +111,14 @@ test "the letter is read again from its top on a phone" {
   tab = open_on_a_phone()
   tab.click("How it works")
   expect tab.bounding_box(css(".letter h2")).y >= tab.bounding_box(css("dialog")).y
+}
+
+test "on a phone, nothing overflows, and the window turns toward what has changed" {
+  tab = open_office()
+  tab.resize(360, 740)
+  expect not tab.overflows_horizontally(css("html"))
+  correct(tab, "sells Pear Tree House", "Clement Baptiste")
+  expect not tab.overflows_horizontally(css("html"))
+  cross = tab.bounding_box(role(:img, "Colin’s cross"))
+  expect 0.0 < cross.x < 300.0 and 0.0 < cross.y < 400.0
 }

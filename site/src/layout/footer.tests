@@ -1,6 +1,6 @@
 // The counter's footer sticks to the foot of the window, over whatever of the counter is there.
 import test_tabs { BrowserTab, css }
-import ./steps {
+import ../steps {
   footer, grant, is_in_view, open_office, paint_baths, paint_the_longest_notice, refuse,
   tuesday_owing_ruth,
 }
