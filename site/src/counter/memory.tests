@@ -49,7 +49,7 @@ test "on Monday six losses can be mended, eight are for good, and nothing else i
   expect marked(tab, "can be mended") == mendable and marked(tab, "for good") == for_good
 }
 
-test "the marks are the same on Friday, but on Saturday every loss is for good" {
+test "losses are marked on Friday as on Monday, but on Saturday every loss is for good" {
   set_time_limit(120s)
   tab = open_office()
   refuse(tab, days: 4)

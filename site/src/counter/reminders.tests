@@ -77,7 +77,7 @@ test "a promise that would be kept moves nobody, nor does a wet one, but a kept 
   expect reminders(tab) == [reminder("Dora", "Tuesday", colins_kit)]
 }
 
-test "several people come in the order of their promises" {
+test "several people whose promises would break plead in the order of those promises" {
   set_time_limit(120s)
   tab = tuesday_owing_clement()
   keep_house(tab)

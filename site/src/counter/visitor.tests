@@ -22,7 +22,7 @@ test "a visitor who's refused still wants the same, and the register can't be pa
   expect tab.is_visible("still wants to play to a full hall") and tab.count(css(".brush")) == 0
 }
 
-test "someone who has lost their reason to come doesn't come" {
+test "a visitor who has lost their reason to come doesn't come" {
   tab = open_office()
   correct(tab, "By one vote", "river wall")
   set_and_go_home(tab)
@@ -94,7 +94,7 @@ test "the form shows the wording that will be painted in" {
   expect tab.texts(css(".mark-wet_patch .words")) == asked
 }
 
-test "once it's dry, Dora doesn't remember five shillings that never came" {
+test "once Tomasz is billeted at the inn, Dora doesn't remember five shillings that never came" {
   tab = open_office()
   refuse(tab, days: 2)
   expect tab.has_text(css(".said"), "Five shillings came from Canada")
@@ -103,7 +103,7 @@ test "once it's dry, Dora doesn't remember five shillings that never came" {
   expect tab.texts(css(".said")) == ["Oh well. It’s liver tonight."]
 }
 
-test "once it's dry, Clement isn't at the counter of a town that he never came to" {
+test "once the river wall has set, Clement isn't at the counter of a town that he never came to" {
   tab = open_office()
   grant(tab)
   correct(tab, "By one vote", "river wall")
@@ -158,7 +158,7 @@ test "with no doctor and nobody else to blame, Miss Quill doesn't send me to the
   ]
 }
 
-test "while the inquiry can blame Stanley's wiring, she does" {
+test "Miss Quill sends me to the inquiry for Frank while it can blame Stanley's wiring" {
   tab = open_office()
   grant(tab)
   refuse(tab, days: 3)

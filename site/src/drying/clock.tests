@@ -40,7 +40,7 @@ test "the clock warns of its last fifteen seconds, and then the fluid sets by it
   expect tab.is_visible("The fluid is dry. It has always been this way.")
 }
 
-test "a second try gets the whole of its own drying time" {
+test "a correction that's painted after a wipe gets the whole of its own drying time" {
   tab = open_office()
   correct(tab, "want of a stamp", "reaches the Minister")
   wait(85s)

@@ -38,7 +38,7 @@ test "a slow double tap on a wording at the foot of a phone leaves the fluid wet
   expect dry_years(tab) == ["1929", "1931", "1950"]
 }
 
-test "while it's kept wet, wiping needn't wait, and Enter sets it only after the two seconds" {
+test "while fluid is kept wet, wiping needn't wait, and Enter sets it only after two seconds" {
   tab = open_office()
   tab.click("Paint it in")
   tab.click("Keep it wet")
@@ -110,7 +110,7 @@ fn looks_unavailable(tab: BrowserTab) -> Bool {
   tab.attribute("Let it set", "aria-disabled") == "true"
 }
 
-test "however it was painted, no press sets it within two seconds, and any press does after that" {
+test "however fluid was painted, no press sets it within two seconds, and any press does after that" {
   set_time_limit(240s)
   (painting, way) = (each(Painting.all), each(Press.all))
   tab = open_office()
@@ -127,7 +127,7 @@ test "however it was painted, no press sets it within two seconds, and any press
   expect dry_years(tab) == ["1929", "1931"]
 }
 
-test "a press that begins within the two seconds does nothing, even if it ends after them" {
+test "a press on Let it set that begins within two seconds does nothing, even if it ends after them" {
   set_time_limit(120s)
   way = each(Press.mouse, Press.finger, Press.enter, Press.space)
   tab = open_office()
@@ -139,7 +139,7 @@ test "a press that begins within the two seconds does nothing, even if it ends a
   expect dry_years(tab) == ["1929", "1931"]
 }
 
-test "the two seconds run whatever stops the clock, and a promise doesn't start them over" {
+test "Let it set's two seconds run whatever stops the clock, and a promise doesn't start them over" {
   tab = open_office()
   tab.click("Paint it in")
   tab.click("Keep it wet")
@@ -153,7 +153,7 @@ test "the two seconds run whatever stops the clock, and a promise doesn't start 
   expect dry_years(tab) == ["1929", "1931"]
 }
 
-test "a reload doesn't wait, but the next correction does" {
+test "Let it set doesn't wait after a reload, but does for the next correction" {
   tab = open_office()
   tab.click("Paint it in")
   tab.reload()
@@ -164,7 +164,7 @@ test "a reload doesn't wait, but the next correction does" {
   expect is_wet(tab)
 }
 
-test "the same correction waits again in the next week, however fast this one was played" {
+test "Let it set waits again for the same correction in the next week, however fast this one was played" {
   tab = open_office()
   tab.click("Paint it in")
   wait(2s)

@@ -65,7 +65,7 @@ test "whatever is tabbed to in a plea comes into view, on any screen and under a
   }
 }
 
-test "so does whatever is tabbed to in a request, even over a refusal" {
+test "whatever is tabbed to in a request comes into view, even over a refusal" {
   set_time_limit(120s)
   tab = open_office()
   if each(false, true) {

@@ -46,7 +46,7 @@ test "on a phone, each of Monday's corrections opens on its first memory and som
   }
 }
 
-test "they still show with the longest queue, and with the longest notice" {
+test "a phone shows the first memory and the street with the longest queue, and the longest notice" {
   set_time_limit(120s)
   tab = open_on_a_phone()
   load(tab, day(:dora_weds_tomasz, :june, :josie_saved))
@@ -63,7 +63,7 @@ test "they still show with the longest queue, and with the longest notice" {
   expect_street_and_first_memory(tab, "the longest notice", reminders: 1)
 }
 
-test "Ruth's reminder shows with them" {
+test "a phone shows Ruth's reminder with her first memory and the street" {
   tab = open_on_a_phone()
   tab.click("Paint it in")
   give_word(tab, "Ruth", no_doctor)
@@ -74,7 +74,7 @@ test "Ruth's reminder shows with them" {
   expect_street_and_first_memory(tab, "reloaded", reminders: 1)
 }
 
-test "so do the longest reminder, and the most that one person can bring" {
+test "a phone has room for the longest reminder, and for the most that one person can bring" {
   set_time_limit(120s)
   tab = open_on_a_phone()
   var moves = day(:dora_weds_tomasz, :june, :josie_saved)
@@ -90,7 +90,7 @@ test "so do the longest reminder, and the most that one person can bring" {
   expect_street_and_first_memory(tab, "two reminders", reminders: 2)
 }
 
-test "the warning of a failed save pushes none of them out of sight" {
+test "on a phone, the save warning leaves the reminder, the first memory and the street in sight" {
   tab = tuesday_owing_ruth()
   tab.resize(phone.0, phone.1)
   tab.set_storage_full(true)

@@ -16,7 +16,7 @@ fn names(people: [Person], notice: [Judged]) -> Text {
   let_down_first(people.map(plea_of), notice).map(plea => plea.person.name).join(" ")
 }
 
-test "only the promises that would break count, by each person's oldest" {
+test "only a promise that would break moves someone up the queue, by each person's oldest" {
   notice = [
     promise(:monday, :dora, :owed),
     promise(:tuesday, :ruth, :broken),
@@ -30,7 +30,7 @@ test "only the promises that would break count, by each person's oldest" {
   expect reminders(:dora, notice) == [notice[2]] and reminders(:edith, notice) == []
 }
 
-test "a promise brings nobody who wasn't coming" {
+test "a promise brings nobody to plead who wasn't coming" {
   notice = [promise(:monday, :ruth, :broken), promise(:tuesday, :dora, :broken)]
   expect names([:nora, :dora], notice) == "dora nora"
   expect names([], notice) == "" and names([:nora, :dora], []) == "nora dora"

@@ -150,7 +150,7 @@ test "beginning again forgets the week that it asked about, and no other at any 
   }
 }
 
-test "a question that was left open on Sunday doesn't forget the week that another tab has begun" {
+test "Begin again, if its question was left open, doesn't forget the week that another tab has begun" {
   set_time_limit(120s)
   (tab, other) = (open_office(), open_office())
   refuse(tab, days: 6)

@@ -17,7 +17,7 @@ fn expect_warning_clear_of_clock(tab: BrowserTab, screen: (Int, Int)) {
   }
 }
 
-test "the warning leaves the clock in view, and its three controls can be pressed" {
+test "the save warning leaves the clock in view, and the blotter's three controls can be pressed" {
   set_time_limit(120s)
   screen = each((360, 640), (1366, 768))
   tab = open_office()
@@ -39,7 +39,7 @@ const screens = [
   (320, 568), (360, 640), (640, 360), (768, 1024), (900, 600), (1366, 768), (1920, 950),
 ]
 
-test "it does on any screen, at either end of the page, whichever save has failed" {
+test "the save warning leaves the clock in view on any screen, however scrolled, whichever save failed" {
   set_time_limit(240s)
   tab = open_office()
   if each(false, true) {
@@ -60,7 +60,7 @@ test "it does on any screen, at either end of the page, whichever save has faile
   }
 }
 
-test "the warning stays until it's dismissed" {
+test "the save warning stays until it's dismissed" {
   tab = open_office()
   expect not tab.has_text(css("body"), warning)
   tab.set_storage_full(true)

@@ -44,7 +44,7 @@ test "every event happens in some town, but for the one that Miss Quill painted 
   expect unseen == [Event.quill_as_she_was]
 }
 
-test "a player can reach 564 of those towns in six days, and the other two would take a seventh" {
+test "a player can reach 564 of the 566 towns in six days, and the other two would take a seventh" {
   set_time_limit(120s)
   expect [6, 7].map(days => Set.of(towns_after(days).map(found => found.ink)).size) == [564, 566]
 }

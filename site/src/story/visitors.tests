@@ -122,7 +122,7 @@ test "on every morning, a year that Miss Quill sends the clerk to has another wo
   expect dead_ends.keys() == []
 }
 
-test "she gives Frank up just when there's no doctor and the inquiry has no other wording" {
+test "Miss Quill gives Frank up just when there's no doctor and the inquiry has no other wording" {
   set_time_limit(120s)
   for morning in towns_after(Int(Weekday.friday)) {
     visit = caller(everyone, :friday, morning.ink) else continue
