@@ -118,8 +118,8 @@ A *loss* is a happy memory from the old ink, or an unhappy one from the wet flui
 | Your word goes only where it may | You can give your word just to someone who's pleading, for a loss in their plea that one correction on a later day would put right. It replaces any other promise on that fluid, and one that's refused leaves the other in place. | `Week`, `Week.play`, `Week.can_mend`, `told_in`, `Loss` |
 | A promise changes nothing else | Giving your word or taking it back changes nothing else in the week. Wiping drops that promise and leaves those that stand. Setting adds it after them, and no move takes one away. | `Week.play` |
 | Promises are judged truly | A promise is kept just while its loss is put right in the dry register. Otherwise it's owed if you have a day left and one correction would put it right, and setting that correction does keep it. No promise is broken as soon as it stands, or owed on Sunday. | `standing_of`, `judge`, `an_owed_promise_can_be_kept` and the two after it |
-| The notice is true | It has just the standing promises that letting it set would change, each as it would then be. They're oldest first, and each has the day on which it was given. | `at_stake` |
-| Those you'd let down plead first | Of the people who come to plead, those whose promise the notice calls broken are first, by the oldest such promise. The rest keep their order. Nobody loses a turn or gets two, and no plea changes. A person's reminders are just their promises that the notice calls broken, in its order. Nobody is added to the queue, so you can still break your word to someone who doesn't come. | `let_down_first`, `reminders` |
+| The stakes are true | They're just the standing promises that letting it set would change, each as it would then be. They're oldest first, and each has the day on which it was given. | `stakes` |
+| Those you'd let down plead first | Of the people who come to plead, those whose promise the stakes call broken are first, by the oldest such promise. The rest keep their order. Nobody loses a turn or gets two, and no plea changes. A person's reminders are just their promises that the stakes call broken, in their order. Nobody is added to the queue, so you can still break your word to someone who doesn't come. | `let_down_first`, `reminders` |
 | Visitors forget | Nobody ends the day still asking for a reason that has been painted out. | `Visit.outcome` |
 | Grief comes first | A visitor who's still at the counter in the evening, and has cause for one of that day's visits that the story marks as a grief, speaks of a grief and isn't content. Any other who's there is content just if their wish came true. That losing Colin is Dora's grief is only tested, on every Wednesday that can be played. | `Visit.outcome` |
 | A refusal is true | A correction is refused just for the reasons under [Correcting the register](#correcting-the-register), and the reason that the register gives is true. | `Register.paint`, `Week.play` |
@@ -150,7 +150,7 @@ It isn't proved that the page never panics. Two steps are proved never to: worki
 |-|-|
 | rules/ | The rules and their claims, with no vars or views |
 | story/ | Withy Cross as data: its entries, memories, visitors and scenery |
-| saves/ | The list of moves that the browser keeps, and carrying over what an older page saved |
+| saves/ | The list of moves that the browser keeps, carrying over what an older page saved, and the warning of a failed save |
 | desk.stet | The game as it stands, which is those moves replayed through the rules |
 | drying/ | When fluid sets: the clock, which window's clock runs, and the two seconds' wait |
 | papers.stet | What the clerk has picked up to read |

@@ -1,4 +1,3 @@
-import notices { Notices }
 import widgets/dialog
 import widgets/tooltips
 import ./counter/counter { Counter }
@@ -11,6 +10,7 @@ import ./saves/older_saves
 import ./papers
 import ./rules/week { Weekday }
 import ./saves/saves
+import ./saves/warning { SaveWarning }
 import ./street/window { OfficeWindow }
 
 // A finished town is never thrown away unless the player agrees.
@@ -36,8 +36,7 @@ view Page() {
   if not saves.is_loaded { return }
 
   <div class="office light">
-    // Stet would otherwise show these at the foot of the window, over the clock.
-    <div class="warnings"><Notices/><Notices status/></div>
+    <SaveWarning/>
     <header class="masthead">
       <h1>"Before the Correction Dries"</h1>
       <p class="today"><span class="wide-only">"Withy Cross Records Office · "</span>{@today}</p>

@@ -15,8 +15,8 @@ pub live register = @game.register
 pub live phase = @game.phase()
 pub live visit = visits.caller(visitors.everyone, @game.today, @game.this_morning())
 pub live promises = standing.judge(@game)
-pub live at_stake = standing.at_stake(@game)
-pub live pleas = queue.in_order(@game.pleas(), @visit?.person, @concerned, @at_stake)
+pub live stakes = standing.stakes(@game)
+pub live pleas = queue.in_order(@game.pleas(), @visit?.person, @concerned, @stakes)
 
 live concerned = @register.wet.map(wet => cast.concerned(wet.patch.event)) else []
 

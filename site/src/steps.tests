@@ -129,7 +129,7 @@ pub fn day(event: Event, to: Person, about: Event) -> List<Move> {
   [:paint(event), :give_word(to: to, about: about), :let_dry, :go_home]
 }
 
-pub fn paint_the_longest_notice(tab: BrowserTab) {
+pub fn paint_with_four_stakes(tab: BrowserTab) {
   var moves: List<Move> = [:close_counter, :go_home]
   moves += day(:train_caught, :clement, :viaduct_built)
   moves += day(:dora_bakes, :dora, :sidecar_to_the_sea)

@@ -100,7 +100,7 @@
   97% { transform: scaleY(0.1); }
 }
 
-/* The blotter's height, with two lines of notice for each promise. Up to five can stand while fluid is wet. */
+/* The blotter's height, with two lines for each promise at stake. Up to five can stand while fluid is wet. */
 html:has(.blotter) { --blotter: 7rem; }
 html:has(.stakes li:nth-child(1)) { --blotter: 9.5rem; }
 html:has(.stakes li:nth-child(2)) { --blotter: 11.5rem; }

@@ -37,7 +37,7 @@
 .last-word button { flex: none; background: #35504a; color: var(--paper); }
 
 /* Here the blotter sticks to the foot of the counter, where it could cover an answer or whatever has
-   the focus. Its notice isn't cut short, so a promise may take a third line. */
+   the focus. Its stakes aren't cut short, so a promise may take a third line. */
 @media (min-width: 900px) {
   .hearing * { scroll-margin-bottom: calc(var(--blotter) * 1.25); }
 }

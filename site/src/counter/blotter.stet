@@ -27,9 +27,9 @@ pub view Blotter() {
         "Keep it wet"
       </label>
     </div>
-    if not desk.at_stake.is_empty() { <Stakes/> }
+    if not desk.stakes.is_empty() { <Stakes/> }
     <button on.click={desk.play(:wipe)}><Icon name={icons.eraser}/>"Wipe it off"</button>
-    <LetItSet aria-describedby={if desk.at_stake.is_empty() { none } else { "stakes" }}/>
+    <LetItSet aria-describedby={if desk.stakes.is_empty() { none } else { "stakes" }}/>
     <span class="sr-only" role="status">
       if @left <= hurry_seconds { "The fluid is nearly dry." }
     </span>
@@ -38,7 +38,7 @@ pub view Blotter() {
 
 view Stakes() {
   <ul id="stakes" class="stakes">
-    for promise in desk.at_stake {
+    for promise in desk.stakes {
       <li>
         "If it sets, your word to {promise.loss.person.first_name} would be "
         <b class="is-{promise.standing.name}">{fate(promise.standing)}</b>

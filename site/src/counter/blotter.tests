@@ -6,30 +6,31 @@ import ../steps {
 
 with test_tabs
 
-fn notice(tab: BrowserTab) -> List<Text> { tab.texts(css(".blotter .stakes li")) }
+fn stakes(tab: BrowserTab) -> List<Text> { tab.texts(css(".blotter .stakes li")) }
 
-fn wipe_off_notice(tab: BrowserTab) -> List<Text> {
-  found = notice(tab)
+fn stakes_before_wiping(tab: BrowserTab) -> List<Text> {
+  found = stakes(tab)
   tab.click("Wipe it off")
   found
 }
 
-test "the notice says what each of Tuesday's corrections would do to Ruth's promise" {
+test "the stakes say what each of Tuesday's corrections would do to Ruth's promise" {
   tab = promise_ruth()
-  expect notice(tab) == []
+  expect stakes(tab) == []
   set_and_go_home(tab)
   broken = "If it sets, your word to Ruth would be broken: “{no_doctor}”"
   correct(tab, "By one vote", "swimming baths")
-  expect wipe_off_notice(tab) == [broken] and your_word(tab) == ["Ruth Sallow", no_doctor, "owed"]
+  expect stakes_before_wiping(tab) == [broken]
+    and your_word(tab) == ["Ruth Sallow", no_doctor, "owed"]
   correct(tab, "sells Pear Tree House", "off the market")
-  expect wipe_off_notice(tab) == [broken]
+  expect stakes_before_wiping(tab) == [broken]
   correct(tab, "is billeted", "at the Ferryman")
-  expect wipe_off_notice(tab) == []
+  expect stakes_before_wiping(tab) == []
   tab.click("Paint it in")
-  expect notice(tab) == ["If it sets, your word to Ruth would be kept: “{no_doctor}”"]
+  expect stakes(tab) == ["If it sets, your word to Ruth would be kept: “{no_doctor}”"]
 }
 
-test "the notice judges each promise alone, and on Saturday warns of one that's left owing" {
+test "the stakes judge each promise alone, and on Saturday warn of one that's left owing" {
   set_time_limit(120s)
   tab = promise_ruth()
   set_and_go_home(tab)
@@ -41,20 +42,21 @@ test "the notice judges each promise alone, and on Saturday warns of one that's 
 
   broken = "If it sets, your word to Dora would be broken: “{colins_kit}”"
   tab.click("Paint it in")
-  expect wipe_off_notice(tab) == [broken]
+  expect stakes_before_wiping(tab) == [broken]
   correct(tab, "darts final", "stays at the mill")
-  expect wipe_off_notice(tab) == ["If it sets, your word to Dora would be kept: “{colins_kit}”"]
+  expect stakes_before_wiping(tab)
+    == ["If it sets, your word to Dora would be kept: “{colins_kit}”"]
   correct(tab, "is billeted", "at the Ferryman")
-  expect wipe_off_notice(tab) == []
+  expect stakes_before_wiping(tab) == []
 
   refuse(tab, days: 3)
   correct(tab, "is billeted", "at the Ferryman")
-  expect notice(tab) == [broken]
+  expect stakes(tab) == [broken]
   let_it_set(tab)
   expect your_word(tab) == ["Ruth Sallow", no_doctor, "kept", "Dora Bell", colins_kit, "broken"]
 }
 
-test "a kept promise can be owed again, as the notice says" {
+test "a kept promise can be owed again, as the stakes say" {
   tab = open_office()
   tab.click("Paint it in")
   give_word(tab, "Clement", viaduct)
@@ -64,7 +66,7 @@ test "a kept promise can be owed again, as the notice says" {
   expect your_word(tab) == ["Clement Baptiste", viaduct, "kept"]
 
   correct(tab, "sells Pear Tree House", "off the market")
-  expect notice(tab) == ["If it sets, your word to Clement would be owed again: “{viaduct}”"]
+  expect stakes(tab) == ["If it sets, your word to Clement would be owed again: “{viaduct}”"]
   let_it_set(tab)
   expect your_word(tab) == ["Clement Baptiste", viaduct, "owed"]
 }

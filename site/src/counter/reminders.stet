@@ -5,7 +5,7 @@ import ../story/people { Person }
 import ./memory { Citation }
 
 pub view Reminders(person: Person) {
-  promises = queue.reminders(person, desk.at_stake)
+  promises = queue.reminders(person, desk.stakes)
 
   if promises.is_empty() { return }
 

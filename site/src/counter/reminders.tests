@@ -108,7 +108,7 @@ test "a promise that would be owed again moves nobody, and two that would break 
     == [reminder("Clement", "Monday", viaduct), reminder("Clement", "Wednesday", viaduct)]
 }
 
-test "someone whose record doesn't change isn't fetched, though the notice says it would break" {
+test "someone whose record doesn't change isn't fetched, though the stakes say it would break" {
   set_time_limit(120s)
   tab = tuesday_owing_ruth()
   refuse(tab, days: 4)

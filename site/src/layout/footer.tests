@@ -1,13 +1,13 @@
 // The counter's footer sticks to the foot of the window, over whatever of the counter is there.
 import test_tabs { BrowserTab, css }
 import ../steps {
-  footer, grant, is_in_view, open_office, paint_baths, paint_the_longest_notice, refuse,
+  footer, grant, is_in_view, open_office, paint_baths, paint_with_four_stakes, refuse,
   tuesday_owing_ruth,
 }
 
 with test_tabs
 
-test "Ruth's whole plea shows with the notice, without scrolling" {
+test "Ruth's whole plea shows with the stakes, without scrolling" {
   set_time_limit(120s)
   screen = each((1280, 720), (1366, 768), (1920, 950))
   tab = tuesday_owing_ruth()
@@ -46,14 +46,14 @@ fn hidden_stops(tab: BrowserTab, screen: (Int, Int)) -> List<Text> {
   hidden
 }
 
-test "whatever is tabbed to in a plea comes into view, on any screen and under any notice" {
+test "whatever is tabbed to in a plea comes into view, on any screen and under any stakes" {
   set_time_limit(240s)
   promises = each(0, 1, 4)
   tab = if promises == 1 { tuesday_owing_ruth() } else { open_office() }
   match promises {
     0 => tab.click("Paint it in")
     1 => paint_baths(tab)
-    else => paint_the_longest_notice(tab)
+    else => paint_with_four_stakes(tab)
   }
 
   // Each screen has another speaker.

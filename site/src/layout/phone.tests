@@ -2,7 +2,7 @@
 import test_tabs { BrowserTab, css, role, wait }
 import ../steps {
   correct, day, footer, give_word, is_in_view, load, no_doctor, open_office, paint_baths,
-  paint_the_longest_notice, set_and_go_home, tuesday_owing_ruth,
+  paint_with_four_stakes, set_and_go_home, tuesday_owing_ruth,
 }
 import ../story/town
 
@@ -46,7 +46,7 @@ test "on a phone, each of Monday's corrections opens on its first memory and som
   }
 }
 
-test "a phone shows the first memory and the street with the longest queue, and the longest notice" {
+test "a phone shows the first memory and the street with the longest queue, and four stakes" {
   set_time_limit(120s)
   tab = open_on_a_phone()
   load(tab, day(:dora_weds_tomasz, :june, :josie_saved))
@@ -59,8 +59,8 @@ test "a phone shows the first memory and the street with the longest queue, and 
   last = tab.bounding_box(css(".queue [aria-selected=true]"))
   expect 0.0 <= last.x and last.x + last.width <= 360.0
 
-  paint_the_longest_notice(tab)
-  expect_street_and_first_memory(tab, "the longest notice", reminders: 1)
+  paint_with_four_stakes(tab)
+  expect_street_and_first_memory(tab, "four stakes", reminders: 1)
 }
 
 test "a phone shows Ruth's reminder with her first memory and the street" {

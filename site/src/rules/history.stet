@@ -85,7 +85,7 @@ pub spec fn is_complete(book: [Line], history: [Event?]) -> Bool {
 
 // The past is stubborn, so a line keeps its entry for as long as the causes hold. Otherwise it
 // takes the first wording that can follow, or goes blank.
-fn Line.settle(self, entry: Event?, earlier: [Event?]) -> Event? {
+fn Line.choose_entry(self, entry: Event?, earlier: [Event?]) -> Event? {
   claim if entry is some(event) { (result == entry) == @allows(event, earlier) }
   claim if result is some(event) { @allows(event, earlier) }
   claim if result is none {
@@ -104,7 +104,7 @@ pub fn original(book: [Line]) -> History {
   claim every i in 0..book.size { is_first_choice(book[i], result[i], result[..i]) }
 
   var entries = History()
-  for next in book { entries.push(next.settle(none, entries)) }
+  for next in book { entries.push(next.choose_entry(none, entries)) }
   entries
 }
 
@@ -133,6 +133,6 @@ pub fn rewrite(book: [Line], history: [Event?], at: Size, event: Event) -> Histo
 
   var entries: History = history[..at]
   entries.push(event)
-  for i in at + 1..book.size { entries.push(book[i].settle(history[i], entries)) }
+  for i in at + 1..book.size { entries.push(book[i].choose_entry(history[i], entries)) }
   entries
 }

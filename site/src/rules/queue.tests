@@ -12,12 +12,12 @@ fn promise(given_on: Weekday, person: Person, standing: Standing) -> Judged {
   Judged { given_on, loss: Loss { person, memory: memory(:june_born, 1, "born") }, standing }
 }
 
-fn names(people: [Person], notice: [Judged]) -> Text {
-  let_down_first(people.map(plea_of), notice).map(plea => plea.person.name).join(" ")
+fn names(people: [Person], stakes: [Judged]) -> Text {
+  let_down_first(people.map(plea_of), stakes).map(plea => plea.person.name).join(" ")
 }
 
 test "only a promise that would break moves someone up the queue, by each person's oldest" {
-  notice = [
+  stakes = [
     promise(:monday, :dora, :owed),
     promise(:tuesday, :ruth, :broken),
     promise(:wednesday, :dora, :broken),
@@ -25,15 +25,15 @@ test "only a promise that would break moves someone up the queue, by each person
     promise(:friday, :edith, :kept),
   ]
 
-  expect names([:nora, :dora, :edith, :ruth, :colin], notice) == "ruth dora nora edith colin"
-  expect reminders(:ruth, notice) == [notice[1], notice[3]]
-  expect reminders(:dora, notice) == [notice[2]] and reminders(:edith, notice) == []
+  expect names([:nora, :dora, :edith, :ruth, :colin], stakes) == "ruth dora nora edith colin"
+  expect reminders(:ruth, stakes) == [stakes[1], stakes[3]]
+  expect reminders(:dora, stakes) == [stakes[2]] and reminders(:edith, stakes) == []
 }
 
 test "a promise brings nobody to plead who wasn't coming" {
-  notice = [promise(:monday, :ruth, :broken), promise(:tuesday, :dora, :broken)]
-  expect names([:nora, :dora], notice) == "dora nora"
-  expect names([], notice) == "" and names([:nora, :dora], []) == "nora dora"
+  stakes = [promise(:monday, :ruth, :broken), promise(:tuesday, :dora, :broken)]
+  expect names([:nora, :dora], stakes) == "dora nora"
+  expect names([], stakes) == "" and names([:nora, :dora], []) == "nora dora"
 }
 
 test "the queue has those let down, then the visitor, then those in the entry, then the rest" {

@@ -40,7 +40,7 @@ spec fn are_dated(promises: [Judged], week: Week) -> Bool {
 
 pub fn judge(week: Week) -> List<Judged> {
   // Every promise that stands is there, oldest first, and each is judged alone.
-  claim result.map(it => it.loss) == week.promises()
+  claim result.map(it => it.loss) == week.promised_losses()
   claim every it in result { it.standing == standing_of(it.loss, week) }
   claim are_dated(result, week)
 
@@ -58,11 +58,11 @@ fn once_set(take week: Week) -> Week {
   week
 }
 
-// The promises whose standing would change if the wet fluid set, each as it would then be.
-pub fn at_stake(week: Week) -> List<Judged> {
+// The stakes are the promises that setting the wet fluid would change, each as it would then be.
+pub fn stakes(week: Week) -> List<Judged> {
   // Setting does just what this says to each promise that stands, and nothing to the others.
-  claim result.map(it => it.loss)
-    == week.promises().filter(loss => standing_of(loss, once_set(week)) != standing_of(loss, week))
+  claim result.map(it => it.loss) == week.promised_losses()
+    .filter(loss => standing_of(loss, once_set(week)) != standing_of(loss, week))
   claim every it in result { it.standing == standing_of(it.loss, once_set(week)) }
   claim are_dated(result, week)
 

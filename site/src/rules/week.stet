@@ -118,8 +118,8 @@ pub fn Week.can_mend(self, loss: Loss) -> Bool {
 
 pub fn Week.pleas(self) -> List<Plea> { lives.pleas(@cast, @register.ink, @register.entries()) }
 
-// The promises that stand, oldest first.
-pub fn Week.promises(self) -> List<Loss> { @diary.filter_map(day => day.promise) }
+// What each standing promise is to put right, oldest first.
+pub fn Week.promised_losses(self) -> List<Loss> { @diary.filter_map(day => day.promise) }
 
 spec fn is_in_turn(move: Move, phase: Phase) -> Bool {
   match move {
@@ -216,9 +216,9 @@ pub fn Week.play(edit self, move: Move) {
 
   // Setting is the only way for a promise to stand, and nothing takes one away after that.
   claim if move == :let_dry and old @word is some(loss) {
-    @promises() == old @promises() + [loss]
+    @promised_losses() == old @promised_losses() + [loss]
   } else {
-    @promises() == old @promises()
+    @promised_losses() == old @promised_losses()
   }
 
   // Only going home brings the next day, or ends the week.
@@ -257,7 +257,8 @@ pub fn Week.play(edit self, move: Move) {
       if @on_offer(person, event) is some(loss) { @word = loss }
     }
     (:wet, :take_back_word) => @word = none
-    (:wet, :let_dry) | (:open, :close_counter) => @close_counter()
+    (:wet, :let_dry) => @dry_and_close()
+    (:open, :close_counter) => @close_counter()
     (:closed, :go_home) => @go_home()
     else => {}
   }
@@ -275,8 +276,8 @@ fn Week.on_offer(self, person: Person, event: Event) -> Loss? {
   told.first_where(loss => loss.person == person and loss.memory.event == event and @can_mend(loss))
 }
 
-fn Week.close_counter(edit self) {
-  proved require @phase() is :open | :wet
+fn Week.dry_and_close(edit self) {
+  proved require @phase() == :wet
 
   promise = @word.take()
   @diary.push(Day {
@@ -288,6 +289,13 @@ fn Week.close_counter(edit self) {
   })
 
   @register.let_dry()
+}
+
+fn Week.close_counter(edit self) {
+  proved require @phase() == :open
+
+  ink = @register.ink
+  @diary.push(Day { weekday: @today, morning: ink, evening: ink, correction: none, promise: none })
 }
 
 fn Week.go_home(edit self) {

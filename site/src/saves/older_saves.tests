@@ -58,7 +58,7 @@ test "Sunday remembers those whom an older page's player only glimpsed" {
     == ["Tomasz Wolny", "Peter Ash", "Robin Ash"].map(name => "{name} was here, for a little while")
 }
 
-test "an older page's game that can't be read gets its notice, until the player moves" {
+test "an older page's game that can't be read is reported, until the player moves" {
   tab = open_older(`{"moves": ["burn_it"]}`, is_full: each(false, true))
   tab.reload()
   expect tab.is_visible(css(".unread"))

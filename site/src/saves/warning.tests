@@ -1,7 +1,7 @@
 // The warning that a move couldn't be saved.
 import test_tabs { BrowserTab, css, role, wait }
 import ../steps {
-  click_each, dry_years, is_in_view, let_it_set, open_office, paint_the_longest_notice,
+  click_each, dry_years, is_in_view, let_it_set, open_office, paint_with_four_stakes,
 }
 
 with test_tabs
@@ -43,7 +43,7 @@ test "the save warning leaves the clock in view on any screen, however scrolled,
   set_time_limit(240s)
   tab = open_office()
   if each(false, true) {
-    paint_the_longest_notice(tab)
+    paint_with_four_stakes(tab)
     tab.set_storage_full(true)
     tab.click("Keep it wet")
   } else {

@@ -1,5 +1,5 @@
 // Promises in Withy Cross itself, played straight on the rules.
-import ../rules/standing { at_stake, judge }
+import ../rules/standing { stakes, judge }
 import ../rules/week { Move, Week, replay }
 import ./cast
 import ./events { Event }
@@ -9,7 +9,7 @@ import ./town
 fn after(moves: [Move]) -> Week { replay(town.as_found(), cast.everyone, moves) }
 
 fn promised(moves: [Move]) -> List<(Person, Event)> {
-  after(moves).promises().map(loss => (loss.person, loss.memory.event))
+  after(moves).promised_losses().map(loss => (loss.person, loss.memory.event))
 }
 
 const train = Move.paint(:train_caught)
@@ -128,7 +128,7 @@ fn expect_true_standing(week: Week, loss: Plain) -> List<Week> {
     tomorrow = next_morning(wet)
     later = judge(tomorrow)[0].standing
     expect judge(wet) == judge(week)
-    expect at_stake(wet).map(it => it.standing) == if later == now { [] } else { [later] }
+    expect stakes(wet).map(it => it.standing) == if later == now { [] } else { [later] }
 
     // The rules look only one correction ahead. That two never do better is a fact about this town.
     if now == :broken { expect (loss, later) == (loss, now) }
@@ -140,7 +140,7 @@ fn expect_true_standing(week: Week, loss: Plain) -> List<Week> {
   tomorrows
 }
 
-test "in every week, an owed promise can be kept, a broken one never is, and the notice is true" {
+test "in every week, an owed promise can be kept, a broken one never is, and the stakes are true" {
   set_time_limit(300s)
   var free: List<Week> = [after([])], bound = List<(Week, Plain)>()
   var promises = Set<Plain>()
