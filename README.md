@@ -148,7 +148,7 @@ It isn't proved that the page never panics. Two steps are proved never to: worki
 
 | In site/src | |
 |-|-|
-| rules/ | The rules and their claims, with no vars or views |
+| rules/ | The rules and their claims, with no vars or views. move_claims.stet spells out those of `Week.play` |
 | story/ | Withy Cross as data: its entries, memories, visitors and scenery |
 | saves/ | The list of moves that the browser keeps, carrying over what an older page saved, and the warning of a failed save |
 | desk.stet | The game as it stands, which is those moves replayed through the rules |

@@ -7,6 +7,8 @@ import ./lives { Life, Plea }
 import ./losses { Loss, is_mended_by, is_mended_once_dry, is_told_in }
 import ./register { Patch, Register, will_take }
 
+part move_claims
+
 pub table Weekday | title: Str {
   monday          | "Monday"
   tuesday         | "Tuesday"
@@ -121,130 +123,40 @@ pub fn Week.pleas(self) -> List<Plea> { lives.pleas(@cast, @register.ink, @regis
 // What each standing promise is to put right, oldest first.
 pub fn Week.promised_losses(self) -> List<Loss> { @diary.filter_map(day => day.promise) }
 
-spec fn is_in_turn(move: Move, phase: Phase) -> Bool {
-  match move {
-    :paint(_) | :close_counter => phase == :open
-    :wipe | :let_dry | :give_word(_, _) | :take_back_word => phase == :wet
-    :go_home => phase == :closed
-  }
-}
-
 // A move that's out of turn does nothing, and nor does a promise that can't be made. A correction
-// that won't take fails with its Refusal.
+// that won't take fails with its Refusal. The claims are spelled out in move_claims.stet.
 pub fn Week.play(edit self, move: Move) {
   spec was = old @register
 
-  // No move takes a dry correction off the page.
-  claim every patch in old @register.dried {
-    @register.dried.has(patch) and @register.entries()[patch.at] == some(patch.event)
-  }
-
-  // Only drying changes what's under the fluid, or makes anything permanent.
-  claim move == :let_dry or @register.ink == old @register.ink
-  claim move == :let_dry or @register.dried == was.dried
   claim identical(@register.book, was.book) and @cast == old @cast
   claim if fails or not is_in_turn(move, old @phase()) { identical(self, old self) }
 
   // A move is refused just if it's a correction that the register won't take.
   claim if move is :paint(event) and old @phase() == :open {
     succeeds == will_take(was, was.patch_for(event))
+      and if succeeds {
+        @phase() == :wet
+          and writes_the_event(event, was, @register)
+          and leaves_the_earlier_past(event, was, @register)
+          and follows_the_causes(event, was, @register)
+      }
   } else {
     succeeds
   }
 
-  claim if succeeds and move is :paint(event) and old @phase() == :open {
-    @register.entries() == rewrite(was.book, was.ink, was.patch_for(event).at, event)
-  }
+  // Wiping and drying.
+  claim wiping_is_exact(move, old self, self)
+  claim setting_makes_it_dry(move, old self, self)
+  claim dry_is_permanent(move, was, @register)
 
-  // Painting writes the event that was chosen, and leaves it wet.
-  claim if succeeds and move is :paint(event) and old @phase() == :open {
-    @phase() == :wet
-      and @register.wet?.patch == was.patch_for(event)
-      and @register.entries()[was.patch_for(event).at] == some(event)
-  }
+  // The days.
+  claim closing_records_the_day(move, old self, self)
+  claim going_home_ends_the_day(move, old self, self)
 
-  // It changes nothing that's dated before that event.
-  claim if succeeds and move is :paint(event) and old @phase() == :open {
-    every i in 0..was.book.size {
-      if was.book[i].date < was.book[was.patch_for(event).at].date {
-        @register.entries()[i] == was.entries()[i]
-      }
-    }
-  }
-
-  // A later event survives just if its causes do. Any other later line is filled afresh.
-  claim if succeeds and move is :paint(event) and old @phase() == :open {
-    every i in was.patch_for(event).at + 1..was.book.size {
-      if was.entries()[i] is some(later) and was.book[i].allows(later, @register.entries()[..i]) {
-        @register.entries()[i] == some(later)
-      } else {
-        is_first_choice(was.book[i], @register.entries()[i], @register.entries()[..i])
-      }
-    }
-  }
-
-  // Wiping brings back what was under the fluid, and the clerk may try again.
-  claim if move == :wipe and old @phase() == :wet { @register.entries() == old @register.ink }
-  claim if move == :wipe and old @phase() == :wet {
-    @register.wet is none and @phase() == :open and @wiped == old @wiped + [was.entries()]
-  } else {
-    @wiped == old @wiped
-  }
-
-  // Letting it set makes that correction dry, and the page stays as it read while it was wet.
-  claim if move == :let_dry and was.wet is some(wet) {
-    @register.dried == was.dried + [wet.patch]
-      and @register.ink == wet.entries
-      and @register.wet is none
-      and @phase() == :closed
-  }
-
-  // Closing the counter records the day as it began and ended. Nothing else changes the diary.
-  claim if move is :let_dry | :close_counter and is_in_turn(move, old @phase()) {
-    day = Day {
-      weekday: @today,
-      morning: was.ink,
-      evening: @register.ink,
-      correction: was.wet?.patch,
-      promise: old @word,
-    }
-
-    @diary == old @diary + [day] and @phase() == :closed
-  } else {
-    @diary == old @diary
-  }
-
-  // Setting is the only way for a promise to stand, and nothing takes one away after that.
-  claim if move == :let_dry and old @word is some(loss) {
-    @promised_losses() == old @promised_losses() + [loss]
-  } else {
-    @promised_losses() == old @promised_losses()
-  }
-
-  // Only going home brings the next day, or ends the week.
-  claim if move != :go_home or old @phase() != :closed {
-    @today == old @today and @is_over == old @is_over
-  } else if old @today == :saturday {
-    @phase() == :over
-  } else {
-    Int(@today) == Int(old @today) + 1 and @phase() == :open
-  }
-
-  // Giving one's word, or taking it back, changes nothing else.
-  claim if move is :give_word(_, _) | :take_back_word {
-    identical(self, Week { ..old self, word: @word })
-  }
-
-  // A promise that may be made replaces any other. One that may not leaves the other in place.
-  claim if move is :give_word(person, event) {
-    if is_on_offer(person, event, old self) {
-      @word is some(given) and is_named(given, person, event)
-    } else {
-      @word == old @word
-    }
-  } else if is_in_turn(move, old @phase()) {
-    @word is none
-  }
+  // Promises.
+  claim word_goes_only_where_it_may(move, old self, self)
+  claim word_changes_nothing_else(move, old self, self)
+  claim only_setting_binds(move, old self, self)
 
   match (@phase(), move) {
     (:open, :paint(event)) => @register.paint(@register.patch_for(event))
