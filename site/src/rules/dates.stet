@@ -9,7 +9,5 @@ pub fn year(date: Date) -> Int { date / 10_000 }
 
 pub fn day_and_month(date: Date) -> Text { "{date % 100} {months[date / 100 % 100 - 1]}" }
 
-pub fn in_full(date: Date) -> Text { "{day_and_month(date)} {year(date)}" }
-
-expect in_full(1953_01_31) == "31 Jan 1953"
-expect in_full(1931_12_09) == "9 Dec 1931"
+expect (day_and_month(1953_01_31), year(1953_01_31)) == ("31 Jan", 1953)
+expect (day_and_month(1931_12_09), year(1931_12_09)) == ("9 Dec", 1931)

@@ -148,9 +148,6 @@ pub fn pleas(cast: [Life], before: [Event?], after: [Event?]) -> List<Plea> {
   claim result.map(plea => plea.person)
     == cast.filter(life => life.record(before) != life.record(after)).map(life => life.person)
 
-  // Nobody is troubled by a correction that changes nothing.
-  claim if before == after { result.is_empty() }
-
   // Nobody tells of something that didn't happen in that life, or that happened in both.
   claim every plea in result {
     every item in plea.before.memories {
