@@ -106,7 +106,7 @@ A *loss* is a happy memory from the old ink, or an unhappy one from the wet flui
 
 | Rule | What's proved | In site/src/rules |
 |-|-|-|
-| A correction takes | Painting writes the event that was chosen, on the first line that has a wording for it, and leaves it wet. Letting it set makes that correction dry, and changes no entry. | `Week.play`, `Register.patch_for` |
+| A correction takes | Painting writes the event that was chosen, on the first line that has a wording for it, and leaves it wet. Letting it set makes that correction dry, and changes no entry. | `Week.play`, `Register.line_of`, `Register.patch_for` |
 | The earlier past is safe | A correction changes no entry that's dated before it. | `Week.play`, `Register.paint` |
 | Events need their causes | No event is ever in the register without its causes. A later event survives a correction if its causes hold, and only then. A cause can also be that something didn't happen. | `Week.play`, `Register`, `Line.allows` |
 | Causes have their effects | A later line that was blank, or has lost its event, takes the first of its events whose causes hold. It's blank only if there's none. | `Week.play`, `Register` |

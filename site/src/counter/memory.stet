@@ -16,12 +16,12 @@ pub view Told(memory: Memory, loss: Loss?) {
 
 // A memory's words, which open its line in the register.
 pub view Citation(memory: Memory) {
-  fn look_up() {
+  fn open_its_line() {
     papers.put_down()
-    bookmark.turn_to(desk.register.patch_for(memory.event).at)
+    bookmark.turn_to(memory.event)
   }
 
-  <button class="plain citation" on.click={look_up()}>{memory.text}</button>
+  <button class="plain citation" on.click={open_its_line()}>{memory.text}</button>
 }
 
 view Prospect(loss: Loss) {

@@ -16,7 +16,7 @@ pub view Request(visit: Visit) {
       <div class="slip">
         <h3>"Form 7: the entry should read"</h3>
         <p>{desk.register.wording(visit.asks).text}</p>
-        <button class="link" on.click={bookmark.turn_to(desk.register.patch_for(visit.asks).at)}>
+        <button class="link" on.click={bookmark.turn_to(visit.asks)}>
           "Find it in the register"
         </button>
       </div>

@@ -3,6 +3,7 @@ import page
 import ../desk
 import ../rules/reading { Row }
 import ../story/cast
+import ../story/events { Event }
 import ../story/people { Person }
 
 pub table Selection | label: Str {
@@ -31,7 +32,7 @@ task follow_the_game {
 
 fn line_in_question() -> Size? {
   match desk.phase {
-    :open => desk.visit.map(visit => desk.register.patch_for(visit.asks).at)
+    :open => desk.visit.map(visit => desk.register.line_of(visit.asks))
     :closed => desk.game.diary.last()?.correction?.at
     :wet | :over => none
   }
@@ -46,15 +47,17 @@ fn bring_to_top(at: Size) {
 
 pub fn select(chosen: Selection) { @selection = chosen }
 
-pub fn look_up(chosen: Person?) { @person = chosen }
+pub fn choose_person(chosen: Person?) { @person = chosen }
 
 pub fn toggle(at: Size) {
   @open_line = if @open_line == at { none } else { at }
 }
 
-pub action turn_to(at: Size) {
+// Opens the line that has this event, or would have.
+pub action turn_to(event: Event) {
   restart if running
 
+  at = desk.register.line_of(event)
   (@selection, @person, @open_line) = (:everything, none, at)
   await next_draw()
   Window.focus("entry-{at}")

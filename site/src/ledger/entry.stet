@@ -74,11 +74,11 @@ view Alternatives(at: Size) {
 }
 
 view Because(reason: Reason) {
-  at = desk.register.patch_for(reason.event).at
+  at = desk.register.line_of(reason.event)
   year = dates.year(desk.register.book[at].date)
 
   <li>
-    <button class="plain" on.click={bookmark.turn_to(at)}>
+    <button class="plain" on.click={bookmark.turn_to(reason.event)}>
       <b>
         if reason.has_happened { "{year}: " } else { "{year}, never happened: " }
       </b>

@@ -23,7 +23,7 @@ pub view Ledger() {
       <select
         aria-label="Whose record"
         value={bookmark.person?.name else ""}
-        on.change={bookmark.look_up(Person.from_name(value))}
+        on.change={bookmark.choose_person(Person.from_name(value))}
       >
         <option value="">"Everyone"</option>
         for person in Person.all.sorted_by(it => it.first_name) {

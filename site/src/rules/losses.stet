@@ -53,7 +53,7 @@ pub spec fn is_mended_by(event: Event, loss: Loss, cast: [Life], register: Regis
 // built the dry one would have to assume that there's room for one more dry correction.
 pub spec fn is_mended_once_dry(event: Event, loss: Loss, cast: [Life], register: Register) -> Bool {
   wet = register.wet else return false
-  at = register.patch_for(event).at
+  at = register.line_of(event)
   if at == register.book.size or not register.book[at].allows(event, wet.entries[..at]) {
     return false
   }

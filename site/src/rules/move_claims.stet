@@ -21,15 +21,13 @@ spec fn writes_the_event(event: Event, was: Register, now: Register) -> Bool {
 // Painting changes nothing that's dated before that event.
 spec fn leaves_the_earlier_past(event: Event, was: Register, now: Register) -> Bool {
   every i in 0..was.book.size {
-    if was.book[i].date < was.book[was.patch_for(event).at].date {
-      now.entries()[i] == was.entries()[i]
-    }
+    if was.book[i].date < was.book[was.line_of(event)].date { now.entries()[i] == was.entries()[i] }
   }
 }
 
 // A later event survives just if its causes do. Any other later line is filled afresh.
 spec fn follows_the_causes(event: Event, was: Register, now: Register) -> Bool {
-  every i in was.patch_for(event).at + 1..was.book.size {
+  every i in was.line_of(event) + 1..was.book.size {
     if was.entries()[i] is some(later) and was.book[i].allows(later, now.entries()[..i]) {
       now.entries()[i] == some(later)
     } else {

@@ -78,13 +78,18 @@ fn Register.is_possible(self, patch: Patch) -> Bool {
 }
 
 // An event that isn't in the book is placed past its end, where `paint` refuses it.
-pub fn Register.patch_for(self, event: Event) -> Patch {
-  claim result.event == event and result.at <= @book.size
-  claim result.at == @book.size or has_wording(@book[result.at], event)
-  claim every i in 0..result.at { not has_wording(@book[i], event) }
+pub fn Register.line_of(self, event: Event) -> Size {
+  claim result <= @book.size
+  claim result == @book.size or has_wording(@book[result], event)
+  claim every i in 0..result { not has_wording(@book[i], event) }
 
-  at = @book.find_where(line => line.wordings.any(wording => wording.event == event))
-  Patch { at: at else @book.size, event }
+  @book.find_where(line => line.wordings.any(wording => wording.event == event)) else @book.size
+}
+
+pub fn Register.patch_for(self, event: Event) -> Patch {
+  claim result.event == event and result.at == @line_of(event)
+
+  Patch { at: @line_of(event), event }
 }
 
 pub fn Register.wording(self, event: Event) -> Wording {

@@ -72,6 +72,6 @@ test "in every town, each entry that a correction rewrites gives a reason that h
 test "an entry that has a new cause of its own isn't put down to the one that it replaced" {
   var found = as_found()
   found.paint(found.patch_for(:dora_weds_tomasz))
-  reasons = reading.reasons(found, found.patch_for(:town_clock).at)
+  reasons = reading.reasons(found, found.line_of(:town_clock))
   expect reasons.map(reason => reason.event) == [Event.halina_born, Event.bread_and_clocks]
 }
