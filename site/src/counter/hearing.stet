@@ -29,8 +29,6 @@ table describe(before: Whereabouts, after: Whereabouts) -> Str {
   _       | _       => "remembers both lives"
 }
 
-fn is_fading(plea: Plea) -> Bool { plea.after.whereabouts is :unborn | :dead }
-
 pub view Hearing(pleas: List<Plea>) {
   var place = 0
   var heard = Set.of([0])
@@ -72,7 +70,7 @@ pub view Hearing(pleas: List<Plea>) {
         person={plea.person}
         mood={mood_for(plea.wants)}
         caption={describe(plea.before.whereabouts, plea.after.whereabouts)}
-        is_fading={is_fading(plea)}
+        is_fading={plea.is_fading()}
       >
         <div class="two-lives">
           <OneLife version={:old_ink} title="In the old ink" account={plea.before} lost={lost}/>
@@ -88,7 +86,7 @@ pub view Hearing(pleas: List<Plea>) {
 }
 
 view Waiting(plea: Plea, is_heard: Bool) {
-  <span class="waiting" class.fading={is_fading(plea)}>
+  <span class="waiting" class.fading={plea.is_fading()}>
     <Portrait person={plea.person} mood={if is_heard { mood_for(plea.wants) } else { :grave }}/>
     <span class="name">{plea.person.first_name}</span>
     if is_heard {

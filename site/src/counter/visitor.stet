@@ -4,7 +4,6 @@ import ../desk
 import ../ledger/bookmark
 import ../ledger/brush { Brush }
 import ../rules/visits { Visit }
-import ../story/cast
 import ../story/visitors
 import ./speaker { Speaker }
 import ./your_word { Promises }
@@ -71,9 +70,8 @@ pub view Evening() {
 
 view Farewell(visit: Visit) {
   person = visit.person
-  life = cast.life_of(person)
 
-  match visit.outcome(visitors.everyone, life, desk.game.this_morning(), desk.register.ink) {
+  match visitors.outcome_of(visit, desk.game.this_morning(), desk.register.ink) {
     :content => <Speaker person={person} mood={:glad} caption="has forgotten asking">
       <p class="said">{visit.if_content}</p>
     </Speaker>

@@ -6,7 +6,6 @@ import ../rules/reckoning
 import ../rules/visits
 import ../rules/week { Day }
 import ../saves/saves
-import ../story/cast
 import ../story/town
 import ../story/visitors
 
@@ -55,7 +54,7 @@ fn what_was_written(day: Day) -> Text {
 fn what_became_of_the_visitor(day: Day) -> Text {
   visit = visits.caller(visitors.everyone, day.weekday, day.morning) else return "Nobody came."
   name = visit.person.first_name
-  match visit.outcome(visitors.everyone, cast.life_of(visit.person), day.morning, day.evening) {
+  match visitors.outcome_of(visit, day.morning, day.evening) {
     :content => "{name} went home content."
     :disappointed(_) => "{name} went home without."
     :gone => "{name} wasn’t there to be told."

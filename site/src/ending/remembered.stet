@@ -45,7 +45,7 @@ pub view Remembered() {
 }
 
 view ChangedLife(plea: Plea) {
-  <li class.fading={plea.after.whereabouts is :unborn | :dead}>
+  <li class.fading={plea.is_fading()}>
     <header>
       <Portrait person={plea.person} mood={if plea.wants == :wet_fluid { :glad } else { :grave }}/>
       <h3>

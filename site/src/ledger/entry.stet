@@ -12,6 +12,9 @@ fn text_of(entry: Event?) -> Text {
   if entry is some(event) { desk.register.wording(event).text } else { "Nothing happens." }
 }
 
+// On Sunday a line may still have another wording, but the bottle is empty.
+fn invites_correction(row: Row) -> Bool { row.mark == :correctable and desk.phase != :over }
+
 pub view Entry(row: Row) {
   live is_open = bookmark.open_line == row.at
 
@@ -29,7 +32,7 @@ pub view Entry(row: Row) {
         }
         <span class="words" class.blank={row.entry is none}>{text_of(row.entry)}</span>
       </span>
-      if row.mark == :correctable and desk.phase != :over {
+      if invites_correction(row) {
         <span class="tag"><Icon name={icons.brush}/>"correct"</span>
       }
       if row.mark == :dry_patch { <span class="tag"><Icon name={icons.lock}/>"dry"</span> }

@@ -32,6 +32,9 @@ pub data Account { whereabouts: Whereabouts, memories: List<Memory> }
 
 pub data Plea { key person: Person, before: Account, after: Account, wants: Version, words: Text }
 
+// Whether the later of their two lives leaves them dead or unborn.
+pub fn Plea.is_fading(self) -> Bool { @after.whereabouts is :unborn | :dead }
+
 pub fn memory(event: Event, joy: Int, text: Str, then: Whereabouts? = none) -> Memory {
   Memory { event, joy, text, leaves_them: then }
 }

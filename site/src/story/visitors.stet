@@ -1,4 +1,6 @@
-import ../rules/visits { Visit }
+import ../rules/visits { Outcome, Visit }
+import ./cast
+import ./events { Event }
 
 const edith = Visit {
   day: :monday,
@@ -225,3 +227,8 @@ pub const everyone: List<Visit> = [
   frank_past_helping, frank, june, stanley,
   walter_alone, walter_homesick, walter,
 ]
+
+// What became of a visitor, on a day that began and ended with these histories.
+pub fn outcome_of(visit: Visit, morning: [Event?], evening: [Event?]) -> Outcome {
+  visit.outcome(everyone, cast.life_of(visit.person), morning, evening)
+}

@@ -16,8 +16,8 @@ fn corrected(event: Event) -> Register {
   found
 }
 
-fn outcome_of(visit: Visit, event: Event) -> Outcome {
-  visit.outcome(everyone, life_of(visit.person), town.as_found().ink, corrected(event).ink)
+fn outcome_after(visit: Visit, event: Event) -> Outcome {
+  outcome_of(visit, town.as_found().ink, corrected(event).ink)
 }
 
 test "who comes, and what they say, follows from the corrections so far" {
@@ -27,22 +27,23 @@ test "who comes, and what they say, follows from the corrections so far" {
 }
 
 test "a wish can be granted in another way, or can cost the visitor their life" {
-  expect outcome_of(nora, :billet_at_inn) == :content
-  expect outcome_of(nora, :train_caught) == :disappointed(nora)
-  expect outcome_of(walter, :petition_arrives) == :gone
+  expect outcome_after(nora, :billet_at_inn) == :content
+  expect outcome_after(nora, :train_caught) == :disappointed(nora)
+  expect outcome_after(walter, :petition_arrives) == :gone
 }
 
 test "Edith still wants her full hall in a town that never had the Regal" {
-  expect outcome_of(edith, each(:vote_for_wall, :vote_for_baths)) == :disappointed(edith)
+  expect outcome_after(edith, each(:vote_for_wall, :vote_for_baths)) == :disappointed(edith)
 }
 
 test "someone who loses one reason for coming remembers having come for another" {
-  expect outcome_of(walter, :train_held) == :disappointed(walter_homesick)
-  expect outcome_of(clement_worried, :vote_for_baths) == :disappointed(clement)
+  expect outcome_after(walter, :train_held) == :disappointed(walter_homesick)
+  expect outcome_after(clement_worried, :vote_for_baths) == :disappointed(clement)
 }
 
 test "Edith comes home from London, so she's there to forget that she asked" {
-  expect outcome_of(edith, :train_caught) == :content and outcome_of(edith, :train_held) == :content
+  expect outcome_after(edith, :train_caught) == :content
+    and outcome_after(edith, :train_held) == :content
   expect life_of(:walter).whereabouts(corrected(:train_held).ink) == :in_town
 }
 
@@ -79,7 +80,7 @@ test "however a day goes, nobody leaves it glad with their child dead, and Dora 
     for morning in towns_after(Int(day)) {
       visit = caller(everyone, day, morning.ink) else continue
       for evening in one_correction_from(morning) + [morning] {
-        outcome = visit.outcome(everyone, life_of(visit.person), morning.ink, evening.ink)
+        outcome = outcome_of(visit, morning.ink, evening.ink)
         is_bereaved = bereavements.any(
           ((parent, death)) => parent == visit.person and evening.ink.has(some(death))
         )
