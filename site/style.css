@@ -3,6 +3,7 @@
 @import "./styles/street.css";
 @import "./styles/ledger.css";
 @import "./styles/counter.css";
+@import "./styles/footer.css";
 @import "./styles/hearing.css";
 @import "./styles/promises.css";
 @import "./styles/ending.css";

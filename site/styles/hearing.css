@@ -36,12 +36,6 @@
 .last-word .said { font-size: 1rem; font-weight: 700; line-height: 1.2; }
 .last-word button { flex: none; background: #35504a; color: var(--paper); }
 
-/* Here the blotter sticks to the foot of the counter, where it could cover an answer or whatever has
-   the focus. Its stakes aren't cut short, so a promise may take a third line. */
-@media (min-width: 900px) {
-  .hearing * { scroll-margin-bottom: calc(var(--blotter) * 1.25); }
-}
-
 /* The street, the queue and the first memory have to share one small screen. */
 @media (max-width: 600px) {
   .queue { flex-wrap: nowrap; overflow-x: auto; gap: 0; padding-inline: 4px; scrollbar-color: var(--brass) #0000; scrollbar-width: thin; }

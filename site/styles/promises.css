@@ -26,7 +26,6 @@
   .office:has(.stakes) .floor { gap: 4px; padding-block: 4px; }
   .office:has(.stakes) .speech { gap: 4px; padding: 6px; }
   .office:has(.stakes) .two-lives { min-height: 9rem; }
-  .counter > .blotter:has(.stakes) { row-gap: 6px; padding-block: 6px; }
   .stakes { font-size: 0.82rem; }
 }
 
