@@ -36,11 +36,19 @@
 .last-word .said { font-size: 1rem; font-weight: 700; line-height: 1.2; }
 .last-word button { flex: none; background: #35504a; color: var(--paper); }
 
+/* On a desktop the plea is set tighter, to fit above the stakes. */
+@media (min-width: 900px) {
+  .office:has(.stakes) .floor { gap: 4px; padding-block: 4px; }
+  .office:has(.stakes) .speech { gap: 4px; padding: 6px; }
+  .office:has(.stakes) .two-lives { min-height: 9rem; }
+}
+
 /* The street, the queue and the first memory have to share one small screen. */
 @media (max-width: 600px) {
   .queue { flex-wrap: nowrap; overflow-x: auto; gap: 0; padding-inline: 4px; scrollbar-color: var(--brass) #0000; scrollbar-width: thin; }
   .queue [role="tab"] { padding-inline: 4px; }
   .hearing .floor { padding-top: 4px; }
+  .hearing .floor:has(.reminders) { gap: 0; padding-top: 0; }
   .hearing .speaker figure { grid-template-columns: 44px 1fr; gap: 8px; padding: 0 6px 0 12px; }
   .hearing figcaption { display: flex; align-items: center; gap: 8px; text-align: left; }
   .hearing figcaption h2 { flex: none; padding-inline: 8px; }

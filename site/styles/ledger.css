@@ -110,8 +110,6 @@
 .details .brush:hover { border-style: solid; background: var(--fluid); }
 .details .brush.refused { border: 1px dotted; background: none; color: var(--faded-ink); cursor: not-allowed; }
 
-.refusal { width: 100%; margin: 0; padding: 6px 10px; border-radius: 4px; background: #f8d9cd; color: #7c241a; }
-
 @media (max-width: 600px), (900px <= width < 1200px) {
   .ledger [role="tablist"] { order: 1; width: 100%; }
 }

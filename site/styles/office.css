@@ -25,15 +25,18 @@ html, body { background: var(--wall); }
 .masthead button { color: var(--paper); font-size: 0.95rem; text-decoration: underline; }
 .masthead .today { margin: 0; color: var(--brass); font-size: 0.95rem; }
 
-.warnings { position: sticky; top: 0; z-index: 1; border-radius: 0 0 4px 4px; background: #f8d9cd; color: #7c241a; }
+.refusal, .warnings { background: #f8d9cd; color: #7c241a; }
+
+.refusal { width: 100%; margin: 0; padding: 6px 10px; border-radius: 4px; }
+.office > .unread { margin-bottom: 12px; }
+
+.warnings { position: sticky; top: 0; z-index: 1; border-radius: 0 0 4px 4px; }
 .warnings [role] { display: flex; align-items: center; justify-content: center; gap: 8px; padding: 2px 6px; font-size: 0.88rem; line-height: 1.2; }
 .warnings button { flex: none; height: auto; min-height: 28px; padding: 0; border: 0; background: none; color: inherit; font-size: inherit; text-decoration: underline; }
 
 /* What's scrolled to has to clear the warning, but showing the warning itself mustn't move the page. */
 html:has(.warnings [role]) { scroll-padding-top: 2.5rem; }
 .warnings * { scroll-margin-top: -2.5rem; }
-
-.office > .unread { margin-bottom: 12px; }
 
 .window { position: relative; overflow: hidden; border: 6px solid var(--wood); border-radius: 6px; background: var(--wood); }
 
@@ -49,4 +52,8 @@ html:has(.warnings [role]) { scroll-padding-top: 2.5rem; }
   .office { padding: 0 8px 8px; }
   .masthead { justify-content: space-between; column-gap: 12px; }
   .masthead h1 { width: 100%; }
+
+  /* To leave room for reminders under several stakes, the window's controls go above the street,
+     where they scroll away first. */
+  .office:has(.stakes li + li):has(.stakes .is-broken) .window { display: flex; flex-direction: column-reverse; }
 }

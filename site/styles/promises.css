@@ -20,23 +20,14 @@
 .reminders li + li { margin-top: 4px; }
 .reminders p { margin: 0; color: var(--brass); font-style: italic; font-weight: 700; }
 
-/* On a desktop the stakes need room under the plea, which the street gives up if the window is short. */
 @media (min-width: 900px) {
-  .office:has(.stakes) .street { max-height: min(max(12rem, 16vw, 100dvh - 32rem), 21.2rem); }
-  .office:has(.stakes) .floor { gap: 4px; padding-block: 4px; }
-  .office:has(.stakes) .speech { gap: 4px; padding: 6px; }
-  .office:has(.stakes) .two-lives { min-height: 9rem; }
   .stakes { font-size: 0.82rem; }
 }
 
 /* A reminder has to share a phone's screen with the street, the first memory and the stakes. */
 @media (max-width: 600px) {
-  .hearing .floor:has(.reminders) { gap: 0; padding-top: 0; }
   .reminders { margin-inline: -10px; padding: 3px 4px; border-left-width: 2px; border-radius: 0; font-size: 0.88rem; }
   .reminders li + li { margin-top: 2px; }
-
-  /* Under several stakes it's smaller, and the window's controls go above the street, to scroll away first. */
-  .office:has(.stakes li + li):has(.stakes .is-broken) .window { display: flex; flex-direction: column-reverse; }
   .office:has(.stakes li + li) .reminders { font-size: 0.8rem; }
   .office:has(.stakes li + li) .reminders p { font-weight: 400; }
 }

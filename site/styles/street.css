@@ -18,16 +18,26 @@
 .glass:has(:focus-visible) + .arrows { display: block; }
 
 .street {
+  --tallest: 21.2rem;
   display: block;
   width: 100%;
   min-width: 960px;
   height: max(216px, clamp(19vw, 36dvh, 22vw));
-  max-height: 21.2rem;
+  max-height: var(--tallest);
   fill: none;
   stroke: #3a2f2a;
   stroke-width: 1.5;
   stroke-linecap: round;
   stroke-linejoin: round;
+}
+
+/* On a desktop the stakes need room under the plea, so in a short window the street gives up sky. */
+@media (min-width: 900px) {
+  .office:has(.stakes) .street {
+    --shortest: max(12rem, 16vw);
+    --rest-of-the-office: 32rem;
+    max-height: min(max(var(--shortest), 100dvh - var(--rest-of-the-office)), var(--tallest));
+  }
 }
 
 .street:focus-visible, .street :focus-visible { outline: 3px solid var(--blue-ink); outline-offset: -3px; }
